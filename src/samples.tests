@@ -1,0 +1,51 @@
+// A small world of licenses, and a model that works out their options from a truth table.
+import ./terms { License, Terms }
+
+// Each has its label, in the order that the program lists them. GPL is there both with and without
+// an exception, so that a mix-up shows.
+pub table Sample | label: Str {
+  apache         | "Apache-2.0"
+  gpl            | "GPL-2.0-only"
+  gpl_classpath  | "GPL-2.0-only WITH Classpath-exception-2.0"
+  mit            | "MIT"
+  zlib           | "Zlib"
+}
+
+pub type Phrase = one(Sample) | both(Phrase, Phrase) | either(Phrase, Phrase)
+
+pub fn license(label: Str) -> License {
+  (id, exception) = label.cut_text(" WITH ")
+  License { id, exception }
+}
+
+pub fn Phrase.terms(self) -> Terms {
+  match self {
+    :one(sample) => :license(license(sample.label))
+    :both(left, right) => :all([left.terms(), right.terms()])
+    :either(left, right) => :either([left.terms(), right.terms()])
+  }
+}
+
+pub fn Phrase.is_met_by(self, accepted: [Sample]) -> Bool {
+  match self {
+    :one(sample) => accepted.has(sample)
+    :both(left, right) => left.is_met_by(accepted) and right.is_met_by(accepted)
+    :either(left, right) => left.is_met_by(accepted) or right.is_met_by(accepted)
+  }
+}
+
+pub fn every_set() -> List<List<Sample>> {
+  var sets: List<List<Sample>> = [[]]
+  for sample in Sample.all { sets = sets + sets.map(set => set + [sample]) }
+  sets
+}
+
+// The labels of each set that meets the phrase and has no license to spare, smallest first.
+pub fn Phrase.model_options(self) -> List<List<Text>> {
+  needed = every_set().filter(set => {
+    @is_met_by(set) and not set.any(spare => @is_met_by(set.filter(other => other != spare)))
+  })
+
+  labeled = needed.map(set => set.map(sample => "{sample.label}"))
+  labeled.sorted().sorted_by(labels => labels.size)
+}
