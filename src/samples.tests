@@ -49,3 +49,20 @@ pub fn Phrase.model_options(self) -> List<List<Text>> {
   labeled = needed.map(set => set.map(sample => "{sample.label}"))
   labeled.sorted().sorted_by(labels => labels.size)
 }
+
+pub const alias_csv = """
+  name,license,exception
+  Expat,MIT,
+  The MIT License (MIT),MIT,
+  "Apache License, Version 2.0",Apache-2.0,
+  zlib and libpng license,Zlib,
+  GPL 2,GPL-2.0-only,
+  GPL 2 or later,GPL-2.0-or-later,
+  Classpath,,Classpath-exception-2.0
+  LLVM,,LLVM-exception
+  GPLv2+CE,GPL-2.0-only,Classpath-exception-2.0
+  GPL 2 with Classpath,GPL-2.0-only,Classpath-exception-2.0
+  BSD,BSD-2-Clause,
+  BSD,BSD-3-Clause,
+  Public Domain,,
+  """

@@ -1,0 +1,117 @@
+// Finds the alias table's names in a declaration, and says which license each stands for.
+import ./aliases { Aliases, Meaning }
+import ./problems { Problem }
+import ./terms { License }
+import ./words { Word }
+
+// A run of words that stops before the word at `end`.
+data Name { text: Text, meanings: List<Meaning>, end: Int }
+
+pub type Resolution = license(License) | unclear(List<Problem>)
+
+// A name, or two that are joined by `with`, where a license is expected.
+pub data Operand { resolution: Resolution, end: Int }
+
+pub data Declaration { text: Str, words: List<Word>, aliases: read Aliases }
+
+pub fn Declaration.new(text: Str, aliases: Aliases) -> Declaration {
+  Declaration { text, words: words.split(text), aliases }
+}
+
+pub fn Declaration.kind_at(self, at: Int) -> words.Kind? { @words.get(at)?.kind }
+
+fn Declaration.name(self, start: Int, end: Int) -> Name {
+  text = @text[@words[start].start..@words[end - 1].end]
+  Name { text, meanings: @aliases.meanings(@words[start..end]), end }
+}
+
+// Returns the known names that begin here, shortest first. A name may contain `and`, `or`, `with`
+// and parentheses, but can't be followed by a plain word, which might change what it means.
+fn Declaration.known_names(self, start: Int) -> List<Name> {
+  var known = List<Name>()
+  for end in start + 1..=min(start + @aliases.most_words, @words.size) {
+    if @kind_at(end) == :plain { continue }
+    name = @name(start, end)
+    if not name.meanings.is_empty() { known.push(name) }
+  }
+
+  known
+}
+
+// Returns why the name has no single meaning, or none if it has one.
+fn Name.doubt(self) -> Problem? {
+  match @meanings {
+    [] => Problem { reason: :unknown_name, name: @text }
+    [:license(_)] | [:exception(_)] => none
+    else => Problem { reason: :ambiguous_name, name: @text, candidates: @candidates() }
+  }
+}
+
+fn Name.candidates(self) -> List<Text> {
+  @meanings.filter_map(meaning => match meaning {
+    :license(license) => some(license.label())
+    :exception(id) => some(id)
+    :undecided => none
+  })
+}
+
+fn Name.alone(self) -> Resolution {
+  // Only a name that has exactly one meaning becomes a license.
+  claim if result is :license(license) { @meanings == [:license(license)] }
+
+  if @meanings is [:license(license)] { return :license(license) }
+  :unclear([@doubt() else Problem { reason: :misplaced_exception, name: @text }])
+}
+
+fn Name.with_exception(self, second: Name) -> Resolution {
+  // The exception goes on the license that's named before it, and never replaces another.
+  claim if result is :license(license) {
+    @meanings == [:license(License { id: license.id })]
+      and license.exception is some(id)
+      and second.meanings == [:exception(id)]
+  }
+
+  if @meanings is [:license(bare)]
+      and bare.exception is none
+      and second.meanings is [:exception(id)] {
+    return :license(License { id: bare.id, exception: id })
+  }
+
+  doubts = [@doubt(), second.doubt()].filter_map(doubt => doubt)
+  if not doubts.is_empty() { return :unclear(doubts) }
+  :unclear([Problem { reason: :misplaced_exception, name: second.text }])
+}
+
+// Returns each different way to read a license that begins at this word.
+pub fn Declaration.operands(self, start: Int) -> List<Operand> {
+  var operands = List<Operand>()
+  for name in @known_names(start) {
+    operands.push_unique(Operand { resolution: name.alone(), end: name.end })
+    if @kind_at(name.end) != :with_word { continue }
+    for second in @known_names(name.end + 1) {
+      operands.push_unique(Operand { resolution: name.with_exception(second), end: second.end })
+    }
+  }
+
+  operands
+}
+
+// Lists the names that the table doesn't settle. It takes the longest name at each point, which is
+// a guess, so it's only for explaining a declaration that has been refused.
+pub fn Declaration.doubts(self) -> List<Problem> {
+  var doubts = List<Problem>(), at = 0
+  while at < @words.size {
+    if @kind_at(at) != :plain {
+      at += 1
+      continue
+    }
+
+    var plain_end = at
+    while @kind_at(plain_end) == :plain { plain_end += 1 }
+    name = @known_names(at).last() else @name(at, plain_end)
+    if name.doubt() is some(doubt) { doubts.push(doubt) }
+    at = name.end
+  }
+
+  doubts
+}

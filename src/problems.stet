@@ -1,0 +1,20 @@
+// Why a release needs a person to look at it.
+
+pub table Reason      | message: Str {
+  no_declaration      | "no license is declared"
+  unknown_name        | "the alias table doesn't have this name"
+  ambiguous_name      | "the alias table doesn't give this name one meaning"
+  ambiguous_wording   | "the words can be split into known names in more than one way"
+  misplaced_exception | "`with` has to join one license to one exception"
+  malformed           | "a name, an `and`, an `or` or a parenthesis is missing"
+}
+
+pub data Problem {
+  reason: Reason,
+  name: Text? = none,  // as the author wrote it
+  candidates: List<Text> = [],
+}
+
+pub data Unclear { problems: List<Problem> }
+
+pub fn unclear(reason: Reason) -> Unclear { Unclear { problems: [Problem { reason }] } }
