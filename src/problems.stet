@@ -7,6 +7,8 @@ pub table Reason      | message: Str {
   ambiguous_wording   | "the words can be split into known names in more than one way"
   misplaced_exception | "`with` has to join one license to one exception"
   malformed           | "a name, an `and`, an `or` or a parenthesis is missing"
+  mixed_and_or        | "`and` and `or` are mixed without parentheses"
+  too_deep            | "the parentheses are nested too deeply"
 }
 
 pub data Problem {

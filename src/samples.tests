@@ -3,12 +3,12 @@ import ./terms { License, Terms }
 
 // Each has its label, in the order that the program lists them. GPL is there both with and without
 // an exception, so that a mix-up shows.
-pub table Sample | label: Str {
-  apache         | "Apache-2.0"
-  gpl            | "GPL-2.0-only"
-  gpl_classpath  | "GPL-2.0-only WITH Classpath-exception-2.0"
-  mit            | "MIT"
-  zlib           | "Zlib"
+pub table Sample | label: Str                                  | informal: Str {
+  apache         | "Apache-2.0"                                | "Apache License, Version 2.0"
+  gpl            | "GPL-2.0-only"                              | "gpl 2"
+  gpl_classpath  | "GPL-2.0-only WITH Classpath-exception-2.0" | "GPL 2 with classpath"
+  mit            | "MIT"                                       | "The MIT License (MIT)"
+  zlib           | "Zlib"                                      | "zlib and libpng license"
 }
 
 pub type Phrase = one(Sample) | both(Phrase, Phrase) | either(Phrase, Phrase)
@@ -23,6 +23,15 @@ pub fn Phrase.terms(self) -> Terms {
     :one(sample) => :license(license(sample.label))
     :both(left, right) => :all([left.terms(), right.terms()])
     :either(left, right) => :either([left.terms(), right.terms()])
+  }
+}
+
+// Writes formal names on the left of each operator, and informal ones on the right.
+pub fn Phrase.written(self, is_formal: Bool = false) -> Text {
+  match self {
+    :one(sample) => if is_formal { sample.label } else { sample.informal }
+    :both(left, right) => "({left.written(true)} AND {right.written()})"
+    :either(left, right) => "({left.written(true)} or {right.written()})"
   }
 }
 
