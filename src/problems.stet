@@ -9,11 +9,13 @@ pub table Reason      | message: Str {
   malformed           | "a name, an `and`, an `or` or a parenthesis is missing"
   mixed_and_or        | "`and` and `or` are mixed without parentheses"
   too_deep            | "the parentheses are nested too deeply"
+  too_many_options    | "there are more options to work through than --max-options allows"
 }
 
 pub data Problem {
   reason: Reason,
-  name: Text? = none,  // as the author wrote it
+  folder: Text? = none,  // whose override has the problem
+  name: Text? = none,    // as the author wrote it
   candidates: List<Text> = [],
 }
 

@@ -1,0 +1,84 @@
+// Converts one release, by combining its own declaration with its folders' overrides.
+import ./aliases { Aliases }
+import ./choice { Choice, allows, choose }
+import ./options { Option }
+import ./parser
+import ./problems { Problem }
+import ./terms { Terms, satisfies }
+
+// One of the registry's old records.
+pub data Release {
+  package: Text,
+  version: Text,
+  license: Text? = none,
+  folders: Map<Text, Text> = Map(),  // each folder's declaration, by its path
+}
+
+pub type Verdict = converted(Choice) | review(List<Problem>)
+
+data Declared { folder: Text?, text: Text }
+type Parsed = clear(Terms) | unclear(List<Problem>)
+
+// A user takes the whole release, so an override adds to the release's own declaration, which
+// still covers the files outside that folder.
+fn Release.declarations(self) -> List<Declared> {
+  claim result.has(Declared { folder: none, text: @license else "" })
+  claim every folder, text in @folders { result.has(Declared { folder, text }) }
+
+  overrides = @folders.map((folder, text) => Declared { folder, text })
+  [Declared { folder: none, text: @license else "" }] + overrides
+}
+
+fn Declared.parsed(self, aliases: Aliases) -> Parsed {
+  terms = parser.parse(@text, aliases) catch e {
+    return :unclear(e.problems.map(problem => Problem { ..problem, folder: @folder }))
+  }
+
+  :clear(terms)
+}
+
+spec fn meets_all(accepted: Option, parts: [Parsed]) -> Bool {
+  every part in parts { part is :clear(terms) and satisfies(accepted, terms) }
+}
+
+fn decide(parts: [Parsed], max_options: Int) -> Verdict {
+  claim if result is :converted(choice) {
+    parts.all(part => part is :clear(_)) and every accepted: Option {
+      if allows(choice.record, accepted) { meets_all(accepted, parts) }
+    }
+  }
+
+  var clear = List<Terms>(), found = List<Problem>()
+  for at, part in parts {
+    invariant clear.size <= at
+    invariant if clear.size == at {
+      every done in 0..at { parts[done] == :clear(clear[done]) }
+    }
+
+    match part {
+      :clear(terms) => clear.push(terms)
+      :unclear(more) => found.extend(more)
+    }
+  }
+
+  if clear.size < parts.size { return :review(found) }
+  chosen = choose(:all(clear), max_options) catch _ {
+    return :review([Problem { reason: :too_many_options }])
+  }
+
+  :converted(chosen)
+}
+
+pub fn convert(release: Release, aliases: Aliases, max_options: Int) -> Verdict {
+  // A release is converted only if each of its declarations is clear, and whatever meets the new
+  // record meets each of them.
+  claim if result is :converted(choice) {
+    every declared in release.declarations() {
+      declared.parsed(aliases) is :clear(terms) and every accepted: Option {
+        if allows(choice.record, accepted) { satisfies(accepted, terms) }
+      }
+    }
+  }
+
+  decide(release.declarations().map(declared => declared.parsed(aliases)), max_options)
+}
