@@ -10,6 +10,7 @@ pub table Reason      | message: Str {
   mixed_and_or        | "`and` and `or` are mixed without parentheses"
   too_deep            | "the parentheses are nested too deeply"
   too_many_options    | "there are more options to work through than --max-options allows"
+  duplicate_release   | "this package and version are listed more than once"
 }
 
 pub data Problem {
