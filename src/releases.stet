@@ -1,4 +1,5 @@
 // Converts one release, by combining its own declaration with its folders' overrides.
+import json { Json }
 import ./aliases { Aliases }
 import ./choice { Choice, allows, choose }
 import ./options { Option }
@@ -6,13 +7,20 @@ import ./parser
 import ./problems { Problem }
 import ./terms { Terms, satisfies }
 
+pub type Identifier = Text where not it.is_empty(), "can't be empty"
+
 // One of the registry's old records.
 pub data Release {
-  package: Text,
-  version: Text,
+  package: Identifier,
+  version: Identifier,
   license: Text? = none,
   folders: Map<Text, Text> = Map(),  // each folder's declaration, by its path
 }
+
+pub Release is Json
+
+// Skipping a misspelled field or a repeated folder would drop a declaration, so both are refused.
+pub fn read(line: [u8]) -> Release { json.decode_strict<Release>(line) }
 
 pub type Verdict = converted(Choice) | review(List<Problem>)
 
