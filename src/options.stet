@@ -24,7 +24,14 @@ pub spec fn is_minimal(options: [Option]) -> Bool {
 fn includes(larger: [License], smaller: [License]) -> Bool {
   claim result == covers(larger, smaller)
 
-  smaller.all(license => larger.has(license))
+  // Options tend to begin with the licenses that all of them need, and to differ at the end.
+  smaller.find_last_where(license => not larger.has(license)) is none
+}
+
+fn includes_one(larger: [License], options: [Option]) -> Bool {
+  claim result == covers_one(larger, options)
+
+  options.any(option => includes(larger, option))
 }
 
 fn merge(left: [License], right: [License]) -> Option {
@@ -44,7 +51,7 @@ fn offer(edit options: List<Option>, take option: Option, limit: Int) {
 
   claim if is_minimal(old options) { is_minimal(options) }
 
-  if options.any(other => includes(option, other)) { return }
+  if includes_one(option, options) { return }
   options.retain(other => not includes(other, option))
   options.push(option)
   if options.size > limit { fail TooManyOptions {} }
@@ -61,8 +68,8 @@ fn options_for_both(lefts: [Option], rights: [Option], limit: Int) -> List<Optio
 
   var options = List<Option>()
   for left in lefts {
-    // Folders often repeat a declaration, and this keeps that from trying every pair.
-    if rights.any(right => includes(left, right)) {
+    // An option that already meets both sides needn't be paired with anything.
+    if includes_one(left, rights) {
       offer(edit options, left, limit)
     } else {
       for right in rights { offer(edit options, merge(left, right), limit) }
@@ -89,6 +96,8 @@ fn options_for_all(parts: [List<Option>], limit: Int) -> List<Option> {
       covers_one(accepted, options) == every done in ordered[..at] { covers_one(accepted, done) }
     }
 
+    // Folders often repeat a declaration, which adds nothing.
+    if options.all(option => includes_one(option, part)) { continue }
     options = options_for_both(options, part, limit)
   }
 

@@ -1,0 +1,59 @@
+#!/usr/bin/env python3
+"""Runs the built program, $PROGRAM, on a large registry and on single releases that are huge."""
+import json
+import os
+import subprocess
+
+with open("table", "w") as table:
+    table.write("name,license,exception\n")
+    table.writelines(f"The Number {n} License,L{n},\n" for n in range(1000))
+
+
+def convert(releases):
+    lines = "".join(json.dumps(release) + "\n" for release in releases)
+    command = [os.environ["PROGRAM"], "--aliases", "table"]
+    run = subprocess.run(command, input=lines, capture_output=True, text=True, timeout=60)
+    assert run.stdout, run.stderr
+    report = json.loads(run.stdout)
+    assert run.returncode == (1 if report["review"] else 0), run.stderr
+    return report
+
+
+def convert_one(license, overrides=()):
+    folders = {f"vendor/{n}": text for n, text in enumerate(overrides)}
+    return convert([{"package": "p", "version": "1", "license": license, "folders": folders}])
+
+
+def reason(report):
+    return report["review"][0]["problems"][0]["reason"]
+
+
+def choices(count):
+    return [f"L{2 * n + 1} or L{2 * n + 2}" for n in range(count)]
+
+
+# 20,000 packages, interleaved, each of which changes its terms once in ten releases.
+report = convert(
+    {
+        "package": f"p{package}",
+        "version": str(version),
+        "license": f"The Number {package % 900} License or L999",
+        "folders": {"vendor": "L998"} if version >= 5 else {},
+    }
+    for version in range(10)
+    for package in range(20_000)
+)
+assert [len(report[name]) for name in ("records", "lost", "review")] == [40_000, 20_000, 0]
+assert all(len(record["versions"]) == 5 for record in report["records"])
+
+# Thousands of folders, which repeat nine choices and also need a hundred other licenses.
+report = convert_one("L0", choices(9) * 250 + [f"L{n}" for n in range(100, 200)])
+assert len(report["records"][0]["all_of"]) == 110
+assert len(report["lost"][0]["options"]) == 2**9 - 1
+
+report = convert_one(" or ".join(f"L{n % 1000}" for n in range(50_000)))
+assert len(report["records"][0]["any_of"]) == 1000
+
+assert reason(convert_one("L0", choices(60))) == "too_many_options"
+assert reason(convert_one("(" * 100_000 + "L0" + ")" * 100_000)) == "too_deep"
+assert reason(convert_one("word " * 100_000)) == "unknown_name"
