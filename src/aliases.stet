@@ -17,11 +17,15 @@ pub data InvalidTable { message: Text }
 const id_characters =
   ascii_set_where(c => c.is_letter() or c.is_digit() or c is '.' | '-' | '+' | ':')
 
-type Id = Text
-  where it.bytes.all(c => id_characters.has(c)),
-    "may only have letters, digits and the marks (.-+:)"
+fn is_name(text: Str) -> Bool { words.split(text).any(word => word.kind is :plain) }
 
-data Row { name: Text, license: Id, exception: Id }
+type Name = Text where is_name(it), "needs a word besides `and`, `or` and `with`"
+
+type Id = Text
+  where it.is_empty() or (is_name(it) and it.bytes.all(c => id_characters.has(c))),
+    "must be one id, made of letters, digits and the marks (.-+:)"
+
+data Row { name: Name, license: Id, exception: Id }
 Row is csv.Csv
 
 fn Row.meaning(self) -> Meaning {
@@ -33,17 +37,19 @@ fn Row.meaning(self) -> Meaning {
 // A later row never replaces an earlier one. If they disagree, the name is ambiguous.
 fn Aliases.add(edit self, name: Str, meaning: Meaning) {
   name_words = words.split(name)
-  if not name_words.any(word => word.kind is :plain) {
-    fail InvalidTable { message: "\"{name}\" can't be a name" }
-  }
-
   @by_key.get_or_insert(words.key_of(name_words), []).push_unique(meaning)
   @most_words = max(@most_words, name_words.size)
 }
 
 // Reads CSV with the columns name, license and exception. Each id is also a name for itself.
 pub fn read(text: Str) -> Aliases {
-  rows = csv.decode<Row>(text, ',', csv.RecordOptions { trim_cells: true }) catch e {
+  records = csv.RecordOptions { trim_cells: true }
+  rows = csv.decode_with<Row>(
+    text,
+    csv.Options {},
+    skip_empty_rows: true,
+    records: records,
+  ) catch e {
     fail InvalidTable { message: "{e}" }
   }
 

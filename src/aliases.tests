@@ -37,11 +37,18 @@ test "rows that disagree are all kept, and a repeat is not a disagreement" {
     == [:undecided, :license(license("GPL-2.0"))]
 }
 
+test "a spreadsheet's empty rows and extra columns are skipped" {
+  known = read("name,note,license,exception\n,,,\nExpat,asked legal,MIT,")
+  expect known.meanings(words.split("Expat")) == [:license(license("MIT"))]
+}
+
 test "a faulty table is refused" {
   expect refusal("name,license,exception\nDual,MIT OR ISC,")
-    == "license: may only have letters, digits and the marks (.-+:), on line 2"
-  expect refusal("name,license,exception\n,MIT,") == `"" can't be a name`
-  expect refusal("name,license,exception\nEither,OR,") == `"OR" can't be a name`
+    == "license: must be one id, made of letters, digits and the marks (.-+:), on line 2"
+  expect refusal("name,license,exception\n,MIT,")
+    == "name: needs a word besides `and`, `or` and `with`, on line 2"
+  expect refusal("name,license,exception\nEither,OR,")
+    == "license: must be one id, made of letters, digits and the marks (.-+:), on line 2"
   expect refusal("name,license\nExpat,MIT")
     == "exception: there's no column with this name, on line 1"
   expect refusal("name,license,exception\nApache, v2,Apache-2.0,")

@@ -60,7 +60,8 @@ test "bad input is named, and leaves the earlier report alone" with scenarios {
     expect run_command("-a table -o report nowhere") == refused("nowhere: no such file or folder")
     expect run_command("-a nowhere -o report old") == refused("nowhere: no such file or folder")
     write_file("table", "name,license,exception\n,MIT,")
-    expect run_command("-a table -o report old") == refused(`table: "" can't be a name`)
+    expect run_command("-a table -o report old")
+      == refused("table: name: needs a word besides `and`, `or` and `with`, on line 2")
     expect read_file("report") == "earlier"
   })
 }
