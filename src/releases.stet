@@ -2,7 +2,7 @@
 import json { Json }
 import ./aliases { Aliases }
 import ./choice { Choice, allows, choose }
-import ./options { Option }
+import ./options { Option, covers_one }
 import ./parser
 import ./problems { Problem }
 import ./terms { Terms, satisfies }
@@ -50,10 +50,16 @@ spec fn meets_all(accepted: Option, parts: [Parsed]) -> Bool {
 }
 
 fn decide(parts: [Parsed], max_options: Int) -> Verdict {
+  claim if result is :converted(_) { parts.all(part => part is :clear(_)) }
   claim if result is :converted(choice) {
-    parts.all(part => part is :clear(_)) and every accepted: Option {
-      if allows(choice.record, accepted) { meets_all(accepted, parts) }
+    every accepted: Option {
+      meets_all(accepted, parts)
+        == (allows(choice.record, accepted) or covers_one(accepted, choice.lost))
     }
+  }
+
+  claim if result is :converted(choice) {
+    every option in choice.lost { not allows(choice.record, option) }
   }
 
   var clear = List<Terms>(), found = List<Problem>()
@@ -86,6 +92,19 @@ pub fn convert(release: Release, aliases: Aliases, max_options: Int) -> Verdict 
         if allows(choice.record, accepted) { satisfies(accepted, terms) }
       }
     }
+  }
+
+  // The new record and the lost options together are exactly what the declarations offered, and
+  // no option is in both.
+  claim if result is :converted(choice) {
+    every accepted: Option {
+      meets_all(accepted, release.declarations().map(declared => declared.parsed(aliases)))
+        == (allows(choice.record, accepted) or covers_one(accepted, choice.lost))
+    }
+  }
+
+  claim if result is :converted(choice) {
+    every option in choice.lost { not allows(choice.record, option) }
   }
 
   decide(release.declarations().map(declared => declared.parsed(aliases)), max_options)
