@@ -26,3 +26,16 @@ The spec is silent on these. Each has the answer that the program gives today.
    list could have said it all.
 5. Every release comes out exactly once, in a record or in review, and is only grouped with releases
    that offer the same options.
+
+## Other rules that a user would notice
+- `A or B with X` gives the exception to `B` alone. A license can have only one exception.
+- An override never cancels another declaration, even for the top folder or inside another override.
+  The records don't list files, so nothing shows that the other has no files left to cover.
+- An unclear name sends a release to review even where simplifying would have removed it.
+- A single license is written as an all-of list. Lists are sorted by id, with capitals first.
+- A release in review ends its package's group, so no group spans one.
+- Every listing of a repeated release goes to review, even if the listings agree.
+- A line that isn't a valid record stops the whole run, since it might repeat any release.
+- An alias stands for one license or exception, and can't stand for a phrase such as `A or B`.
+- The alias table may have other columns, such as notes, which are ignored.
+- `--out` is refused if it's one of the inputs.
