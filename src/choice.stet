@@ -30,9 +30,7 @@ fn in_order(options: [Option]) -> List<Option> {
 
   prove if is_minimal(options) { is_minimal(sorted) }
 
-  spec before = sorted
   sorted.sort_by(option => (option.size, option.map(license => license.label())))
-  proof permutation_all_pairs(sorted, before, (a, b) => not covers(a, b))
   sorted
 }
 

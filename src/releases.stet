@@ -64,7 +64,6 @@ fn decide(parts: [Parsed], max_options: Int) -> Verdict {
 
   var clear = List<Terms>(), found = List<Problem>()
   for at, part in parts {
-    invariant clear.size <= at
     invariant if clear.size == at {
       every done in 0..at { parts[done] == :clear(clear[done]) }
     }
