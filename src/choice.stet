@@ -1,5 +1,5 @@
 // Fits a release's options into the one list that the new model allows.
-import ./options { Option, covers, covers_one, is_minimal, options_of }
+import ./options { Option, covers, covers_one, has_no_repeats, is_minimal, options_of }
 import ./terms { License, Terms, satisfies }
 
 pub type Record = all_of(List<License>) | any_of(List<License>)
@@ -15,6 +15,15 @@ pub spec fn allows(record: Record, accepted: [License]) -> Bool {
   }
 }
 
+// Whether one list allows just what the terms do.
+pub spec fn says_it_all(record: Record, terms: Terms) -> Bool {
+  every accepted: Option { allows(record, accepted) == satisfies(accepted, terms) }
+}
+
+spec fn starts_with_smallest(options: [Option]) -> Bool {
+  every option in options { options[0].size <= option.size }
+}
+
 // Sorts each option's licenses, and then the options, with the smallest first.
 fn in_order(options: [Option]) -> List<Option> {
   claim every accepted: Option {
@@ -22,6 +31,8 @@ fn in_order(options: [Option]) -> List<Option> {
   }
 
   claim if is_minimal(options) { is_minimal(result) }
+  claim if has_no_repeats(options) { has_no_repeats(result) }
+  claim starts_with_smallest(result)
 
   var sorted = options.map(option => option.sorted_by(license => license.label()))
   prove every at in 0..options.size {
@@ -30,8 +41,17 @@ fn in_order(options: [Option]) -> List<Option> {
 
   prove if is_minimal(options) { is_minimal(sorted) }
 
-  sorted.sort_by(option => (option.size, option.map(license => license.label())))
-  sorted
+  prove if has_no_repeats(options) { has_no_repeats(sorted) }
+
+  smallest_first(sorted)
+}
+
+fn smallest_first(take options: List<Option>) -> List<Option> {
+  claim is_permutation(result, old options) and starts_with_smallest(result)
+
+  options.sort_by(option => option.map(license => license.label()))
+  options.sort_by_int(option => option.size)  // This is stable, so ties stay in order of their ids.
+  options
 }
 
 // An any-of list can keep every option that is a single license. Failing that, an all-of list can
@@ -46,6 +66,14 @@ fn fit(options: [Option]) -> Choice {
   claim if is_minimal(options) {
     every option in result.lost { not allows(result.record, option) }
   }
+
+  claim if options.size == 1 or options.all(option => option.size == 1) { result.lost.is_empty() }
+  claim if is_minimal(options) and starts_with_smallest(options) {
+    every option in result.lost { option.size > 1 }
+  }
+
+  claim if result.record is :all_of(kept) { kept == options[0] }
+  claim every option in result.lost { options.has(option) }
 
   singles = options.filter(option => option.size == 1).map(option => option[0])
   if singles.size > 1 {
@@ -86,5 +114,75 @@ pub fn choose(terms: Terms, max_options: Int) -> Choice {
     any accepted: Option { allows(result.record, accepted) }
   }
 
-  fit(in_order(options_of(terms, max_options)))
+  // Nothing is lost if any one list could have said it all.
+  claim if succeeds {
+    every record: Record {
+      if says_it_all(record, terms) { result.lost.is_empty() }
+    }
+  }
+
+  // A license that is enough by itself is never lost.
+  claim if succeeds {
+    every license: License {
+      if satisfies([license], terms) { allows(result.record, [license]) }
+    }
+  }
+
+  // An all-of list asks for no more licenses than any other way to meet the terms.
+  claim if succeeds and result.record is :all_of(kept) {
+    every accepted: Option {
+      if satisfies(accepted, terms) { kept.size <= accepted.size }
+    }
+  }
+
+  options = in_order(options_of(terms, max_options))
+  prove every record: Record {
+    if says_it_all(record, terms) { options.size <= 1 or options.all(option => option.size == 1) }
+  } by {
+    one_list_has_simple_options(record, options)
+  }
+
+  prove every accepted: Option {
+    every option in options {
+      if covers(accepted, option) { option.size <= accepted.size }
+    }
+  } by {
+    pigeonhole(option, license => license, accepted)
+  }
+
+  choice = fit(options)
+  prove every license: License {
+    if satisfies([license], terms) { allows(choice.record, [license]) }
+  } by {
+    prove covers_one([license], options)
+    prove every option in choice.lost { not covers([license], option) } by {
+      prove options.has(option)
+      if covers([license], option) { pigeonhole(option, item => item, [license]) }
+    }
+  }
+
+  choice
+}
+
+// An all-of list can only equal one option, and an any-of list only options that are one license.
+proof fn one_list_has_simple_options(record: Record, options: [Option]) {
+  require is_minimal(options), has_no_repeats(options)
+  require every accepted: Option { allows(record, accepted) == covers_one(accepted, options) }
+
+  claim options.size <= 1 or options.all(option => option.size == 1)
+
+  prove every option in options { allows(record, option) }
+
+  match record {
+    :all_of(licenses) => { prove covers_one(licenses, options) }
+    :any_of(licenses) => {
+      prove every license in licenses { covers_one([license], options) } by {
+        prove allows(record, [license])
+      }
+
+      prove every option in options {
+        any license in licenses { option.has(license) and covers([license], option) }
+      }
+    }
+  }
 }

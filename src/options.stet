@@ -21,6 +21,11 @@ pub spec fn is_minimal(options: [Option]) -> Bool {
   }
 }
 
+// No option lists a license twice, so an option's size is how many licenses it asks for.
+pub spec fn has_no_repeats(options: [Option]) -> Bool {
+  every option in options { option.all_distinct(license => license) }
+}
+
 fn includes(larger: [License], smaller: [License]) -> Bool {
   claim result == covers(larger, smaller)
 
@@ -39,6 +44,8 @@ fn merge(left: [License], right: [License]) -> Option {
     covers(accepted, result) == (covers(accepted, left) and covers(accepted, right))
   }
 
+  claim if has_no_repeats([left, right]) { has_no_repeats([result]) }
+
   left + right.filter(license => not left.has(license))
 }
 
@@ -50,6 +57,7 @@ fn offer(edit options: List<Option>, take option: Option, limit: Int) {
   }
 
   claim if is_minimal(old options) { is_minimal(options) }
+  claim if has_no_repeats(old options) and has_no_repeats([old option]) { has_no_repeats(options) }
 
   if includes_one(option, options) { return }
   options.retain(other => not includes(other, option))
@@ -65,6 +73,7 @@ fn options_for_both(lefts: [Option], rights: [Option], limit: Int) -> List<Optio
   }
 
   claim if succeeds { is_minimal(result) }
+  claim if succeeds and has_no_repeats(lefts) and has_no_repeats(rights) { has_no_repeats(result) }
 
   var options = List<Option>()
   for left in lefts {
@@ -87,6 +96,7 @@ fn options_for_all(parts: [List<Option>], limit: Int) -> List<Option> {
   }
 
   claim if succeeds { is_minimal(result) }
+  claim if succeeds and parts.all(part => has_no_repeats(part)) { has_no_repeats(result) }
 
   // Parts with no choice go first, since they may settle the choices in the others.
   ordered = parts.sorted_by(part => part.size)
@@ -112,6 +122,7 @@ fn options_for_either(parts: [List<Option>], limit: Int) -> List<Option> {
   }
 
   claim if succeeds { is_minimal(result) }
+  claim if succeeds and parts.all(part => has_no_repeats(part)) { has_no_repeats(result) }
 
   var options = List<Option>()
   for part in parts {
@@ -129,7 +140,7 @@ pub fn options_of(terms: Terms, limit: Int) -> List<Option> {
     every accepted: Option { covers_one(accepted, result) == satisfies(accepted, terms) }
   }
 
-  claim if succeeds { is_minimal(result) }
+  claim if succeeds { is_minimal(result) and has_no_repeats(result) }
 
   match terms {
     :license(license) => [[license]]
@@ -146,6 +157,8 @@ fn options_of_each(parts: [Terms], limit: Int) -> List<List<Option>> {
       }
     }
   }
+
+  claim if succeeds { result.all(part => has_no_repeats(part)) }
 
   var each_part = List<List<Option>>()
   for part in parts { each_part.push(options_of(part, limit)) }
