@@ -16,8 +16,56 @@ pub type Migration {
   // The position in `groups` of each package's latest release, unless that went to review.
   latest: Map<Text, Int> = Map(),
 }
+  claim every package, at in @latest { 0 <= at < @groups.size and @groups[at].package == package }
+
+spec fn times_listed(releases: [Release], package: Text, version: Text) -> Int {
+  releases.count(release => release.package == package and release.version == version)
+}
+
+// How many times a release comes out, in the groups and in review together.
+spec fn Migration.times_given(self, package: Text, version: Text) -> Int {
+  @groups.sum(group => if group.package == package { group.versions.count_of(version) } else { 0 })
+    + @reviews.count(
+      review => review.release.package == package and review.release.version == version
+    )
+}
+
+spec fn Migration.has_record(self, release: Release, choice: Choice) -> Bool {
+  any group in @groups {
+    group.package == release.package
+      and group.versions.has(release.version)
+      and group.choice == choice
+  }
+}
+
+spec fn Migration.has_review(self, release: Release, problems: [Problem]) -> Bool {
+  any review in @reviews {
+    identical(review.release, release) and review.problems == problems
+  }
+}
+
+spec fn Migration.has(self, release: Release, verdict: Verdict) -> Bool {
+  match verdict {
+    :converted(choice) => @has_record(release, choice)
+    :review(problems) => @has_review(release, problems)
+  }
+}
 
 fn Migration.add(edit self, release: Release, take verdict: Verdict) {
+  claim @has(release, old verdict)
+  claim every earlier: Release {
+    every its_verdict: Verdict {
+      if (old self).has(earlier, its_verdict) { @has(earlier, its_verdict) }
+    }
+  }
+
+  claim every package: Text {
+    every version: Text {
+      @times_given(package, version)
+        == (old self).times_given(package, version) + times_listed([release], package, version)
+    }
+  }
+
   match take verdict {
     :converted(choice) => @add_converted(release, choice)
     :review(problems) => {
@@ -38,11 +86,50 @@ fn Migration.add_converted(edit self, release: Release, take choice: Choice) {
 
 // Each package's releases are taken to be in order, and other packages may come between them.
 pub fn migrate(releases: [Release], aliases: Aliases, max_options: Int) -> Migration {
+  // Each release comes out as many times as it was listed, and nothing else comes out.
+  claim every package: Text {
+    every version: Text {
+      result.times_given(package, version) == times_listed(releases, package, version)
+    }
+  }
+
+  // A release that's listed once is in a group that has its own choice, or else in review with its
+  // original text. Each listing of a repeated one is in review with its original text.
+  claim every release in releases {
+    if times_listed(releases, release.package, release.version) == 1 {
+      result.has(release, convert(release, aliases, max_options))
+    } else {
+      result.has(release, :review([Problem { reason: :duplicate_release }]))
+    }
+  }
+
   var listings = Map<(Text, Text), Int>()
-  for release in releases { listings.increment((release.package, release.version)) }
+  for at, release in releases {
+    invariant every package: Text {
+      every version: Text {
+        (listings.get((package, version)) else 0) == times_listed(releases[..at], package, version)
+      }
+    }
+
+    listings.increment((release.package, release.version))
+  }
 
   var migration = Migration {}
-  for release in releases {
+  for at, release in releases {
+    invariant every package: Text {
+      every version: Text {
+        migration.times_given(package, version) == times_listed(releases[..at], package, version)
+      }
+    }
+
+    invariant every done in releases[..at] {
+      if times_listed(releases, done.package, done.version) == 1 {
+        migration.has(done, convert(done, aliases, max_options))
+      } else {
+        migration.has(done, :review([Problem { reason: :duplicate_release }]))
+      }
+    }
+
     // Two records for one release would be a choice that the author didn't give.
     if listings.get((release.package, release.version)) == 1 {
       migration.add(release, convert(release, aliases, max_options))
