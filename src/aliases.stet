@@ -7,9 +7,10 @@ import ./words { Word }
 pub type Meaning = license(License) | exception(Text) | undecided
 
 pub type Aliases {
-  by_key: Map<Text, List<Meaning>> = Map(),
+  by_key: Map<List<Text>, List<Meaning>> = Map(),
   pub readonly most_words: Int = 0,  // in any one name
 }
+  claim every key, _ in @by_key { key.size <= @most_words }
 
 pub data InvalidTable { message: Text }
 
@@ -34,23 +35,46 @@ fn Row.meaning(self) -> Meaning {
   if exception is some(id) { :exception(id) } else { :undecided }
 }
 
+// Whether the words spell this name, whatever their case and spacing.
+spec fn spells(written: [Word], name: Str) -> Bool {
+  written.map(word => word.key) == words.split(name).map(word => word.key)
+}
+
+// Whether the row gives this meaning to a name, which may be its own or either of its ids.
+spec fn Row.gives(self, name: [Word], meaning: Meaning) -> Bool {
+  match meaning {
+    :license(license) => @license != "" and license.id == @license and match license.exception {
+      some(id) => @exception != "" and id == @exception and spells(name, @name)
+      none => (@exception == "" and spells(name, @name)) or spells(name, @license)
+    }
+    :exception(id) => @exception != ""
+      and id == @exception
+      and ((@license == "" and spells(name, @name)) or spells(name, @exception))
+    :undecided => @license == "" and @exception == "" and spells(name, @name)
+  }
+}
+
 // A later row never replaces an earlier one. If they disagree, the name is ambiguous.
 fn Aliases.add(edit self, name: Str, meaning: Meaning) {
+  claim every written: List<Word> {
+    every other: Meaning {
+      @meanings(written).has(other)
+        == ((old self).meanings(written).has(other) or (other == meaning and spells(written, name)))
+    }
+  }
+
   name_words = words.split(name)
   @by_key.get_or_insert(words.key_of(name_words), []).push_unique(meaning)
   @most_words = max(@most_words, name_words.size)
 }
 
-// Reads CSV with the columns name, license and exception. Each id is also a name for itself.
-pub fn read(text: Str) -> Aliases {
-  records = csv.RecordOptions { trim_cells: true }
-  rows = csv.decode_with<Row>(
-    text,
-    csv.Options {},
-    skip_empty_rows: true,
-    records: records,
-  ) catch e {
-    fail InvalidTable { message: "{e}" }
+// Each id is also a name for itself.
+fn of_rows(rows: [Row]) -> Aliases {
+  // A lookup finds every meaning that any row gives a name, and no other.
+  claim every name: List<Word> {
+    every meaning: Meaning {
+      result.meanings(name).has(meaning) == any row in rows { row.gives(name, meaning) }
+    }
   }
 
   var aliases = Aliases {}
@@ -66,5 +90,25 @@ pub fn read(text: Str) -> Aliases {
   aliases
 }
 
+// Reads CSV with the columns name, license and exception.
+pub fn read(text: Str) -> Aliases {
+  records = csv.RecordOptions { trim_cells: true }
+  rows = csv.decode_with<Row>(
+    text,
+    csv.Options {},
+    skip_empty_rows: true,
+    records: records,
+  ) catch e {
+    fail InvalidTable { message: "{e}" }
+  }
+
+  of_rows(rows)
+}
+
 // Returns all that the table says a name may mean, which is nothing if it's unknown.
-pub fn Aliases.meanings(self, name: [Word]) -> [Meaning] { @by_key.get(words.key_of(name)) else [] }
+pub fn Aliases.meanings(self, name: [Word]) -> [Meaning] {
+  // So a search that stops at `most_words` misses no name.
+  claim if name.size > @most_words { result.is_empty() }
+
+  @by_key.get(words.key_of(name)) else []
+}

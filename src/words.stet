@@ -41,8 +41,10 @@ pub fn split(text: Str) -> List<Word> {
 }
 
 // Two names are the same if they differ only in case and spacing.
-pub fn key_of(words: [Word]) -> Text { words.map(word => word.key).join(" ") }
+pub fn key_of(words: [Word]) -> List<Text> { words.map(word => word.key) }
 
-expect key_of(split("  GNU\u{a0}GPL(v2+)\tOR mit/X11 ")) == "gnu gpl ( v2+ ) or mit/x11"
+expect key_of(split("  GNU\u{a0}GPL(v2+)\tOR mit/X11 "))
+  == ["gnu", "gpl", "(", "v2+", ")", "or", "mit/x11"]
+
 expect split("Oracle OR(é").map(word => word.kind) == [:plain, :or_word, :open, :plain]
 expect split(" \n").is_empty()
