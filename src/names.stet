@@ -1,5 +1,6 @@
 // Finds the alias table's names in a declaration, and says which license each stands for.
 import ./aliases { Aliases, Meaning }
+import ./grammar { Certainty }
 import ./problems { Problem }
 import ./terms { License }
 import ./words { Word }
@@ -27,7 +28,17 @@ fn Declaration.name(self, start: Int, end: Int) -> Name {
 
 // Returns the known names that begin here, shortest first. A name may contain `and`, `or`, `with`
 // and parentheses, but can't be followed by a plain word, which might change what it means.
-fn Declaration.known_names(self, start: Int) -> List<Name> {
+fn Declaration.known_names(self, start: Size) -> List<Name> {
+  claim every name in result {
+    start < name.end <= @words.size and name.meanings == @aliases.meanings(@words[start..name.end])
+  }
+
+  claim every end in start + 1..=@words.size {
+    if @kind_at(end) != :plain and not @aliases.meanings(@words[start..end]).is_empty() {
+      result.any(name => name.end == end)
+    }
+  }
+
   var known = List<Name>()
   for end in start + 1..=min(start + @aliases.most_words, @words.size) {
     if @kind_at(end) == :plain { continue }
@@ -82,18 +93,86 @@ fn Name.with_exception(self, second: Name) -> Resolution {
   :unclear([Problem { reason: :misplaced_exception, name: second.text }])
 }
 
+// The operand has some words, and if it's clear, the table leaves no doubt what they name.
+pub spec fn Operand.is_sound(self, declaration: Declaration, start: Int) -> Bool {
+  start < @end <= declaration.words.size
+    and if @resolution is :license(license) {
+      Certainty.surely.names(declaration, start, @end, license)
+    }
+}
+
+// Some operand stops at `end`, and either is this license or would send the release to review.
+pub spec fn accounts_for(operands: [Operand], end: Int, license: License) -> Bool {
+  any operand in operands {
+    operand.end == end
+      and (operand.resolution is :unclear(_) or operand.resolution == :license(license))
+  }
+}
+
 // Returns each different way to read a license that begins at this word.
-pub fn Declaration.operands(self, start: Int) -> List<Operand> {
-  var operands = List<Operand>()
-  for name in @known_names(start) {
-    operands.push_unique(Operand { resolution: name.alone(), end: name.end })
-    if @kind_at(name.end) != :with_word { continue }
-    for second in @known_names(name.end + 1) {
-      operands.push_unique(Operand { resolution: name.with_exception(second), end: second.end })
+pub fn Declaration.operands(self, start: Size) -> List<Operand> {
+  claim every operand in result { operand.is_sound(self, start) }
+
+  // No license that the author may have meant here is overlooked.
+  claim every end in start + 1..=@words.size {
+    every license: License {
+      if Certainty.possibly.names(self, start, end, license) and @kind_at(end) != :plain {
+        accounts_for(result, end, license)
+      }
     }
   }
 
+  var operands = List<Operand>()
+  known = @known_names(start)
+  for index, name in known {
+    invariant every operand in operands { operand.is_sound(self, start) }
+    invariant every done in known[..index] { @has_each_reading(operands, start, done.end) }
+
+    @add_operands(edit operands, start, name)
+  }
+
   operands
+}
+
+// The operands account for each license that may begin with the name in `start..at`.
+spec fn Declaration.has_each_reading(self, operands: [Operand], start: Int, at: Int) -> Bool {
+  every license: License {
+    (if Certainty.possibly.means(self, start, at, :license(license)) {
+      accounts_for(operands, at, license)
+    })
+      and every end in at + 1..=@words.size {
+        if Certainty.possibly.joins(self, start, at, end, license) and @kind_at(end) != :plain {
+          accounts_for(operands, end, license)
+        }
+      }
+  }
+}
+
+// Adds the name alone, and the name with each exception that may follow it.
+fn Declaration.add_operands(self, edit operands: List<Operand>, start: Size, name: Name) {
+  proved require start < name.end <= @words.size
+    and name.meanings == @aliases.meanings(@words[start..name.end])
+  claim every operand in old operands { operands.has(operand) }
+  claim every operand in operands { (old operands).has(operand) or operand.is_sound(self, start) }
+  claim @has_each_reading(operands, start, name.end)
+
+  operands.push_unique(Operand { resolution: name.alone(), end: name.end })
+  if @kind_at(name.end) != :with_word { return }
+  spec alone = operands
+  seconds = @known_names(name.end + 1)
+  for index, second in seconds {
+    invariant every operand in alone { operands.has(operand) }
+    invariant every operand in operands { alone.has(operand) or operand.is_sound(self, start) }
+    invariant every done in seconds[..index] {
+      every license: License {
+        if Certainty.possibly.joins(self, start, name.end, done.end, license) {
+          accounts_for(operands, done.end, license)
+        }
+      }
+    }
+
+    operands.push_unique(Operand { resolution: name.with_exception(second), end: second.end })
+  }
 }
 
 // Lists the names that the table doesn't settle. It takes the longest name at each point, which is
