@@ -2,6 +2,7 @@
 import ./aliases { Meaning }
 import ./names { Declaration }
 import ./terms { License }
+import ./tokens { Token }
 
 // A name `surely` means something if the table gives it no other meaning. It `possibly` means
 // anything that the table lists for it, or anything at all if the table leaves it undecided.
@@ -48,4 +49,42 @@ pub spec fn Certainty.names(
 ) -> Bool {
   @means(text, start, end, :license(license))
     or any at in start..end { @joins(text, start, at, end, license) }
+}
+
+// Whether the words in `start..end` stand for the token.
+pub spec fn Certainty.spells(self, text: Declaration, start: Int, end: Int, token: Token) -> Bool {
+  match token {
+    :license(license) => @names(text, start, end, license)
+    :open => end == start + 1 and text.kind_at(start) == :open
+    :close => end == start + 1 and text.kind_at(start) == :close
+    :and_word => end == start + 1 and text.kind_at(start) == :and_word
+    :or_word => end == start + 1 and text.kind_at(start) == :or_word
+  }
+}
+
+// Whether the words from `start` on stand for the tokens, in order and with none left over.
+pub spec fn Certainty.reads(self, text: Declaration, start: Int, tokens: [Token]) -> Bool {
+  token = tokens.first() else return start == text.words.size
+  any end in start + 1..=text.words.size {
+    @spells(text, start, end, token) and @reads(text, end, tokens[1..])
+  }
+}
+
+// Whether licenses alternate with `and` or `or`, with any `(` before a license and any `)` after
+// one. The parentheses needn't balance.
+pub spec fn alternates(tokens: [Token], wants_license: Bool) -> Bool {
+  token = tokens.first() else return not wants_license
+  match token {
+    :open => wants_license and alternates(tokens[1..], true)
+    :license(_) => wants_license and alternates(tokens[1..], false)
+    :close => not wants_license and alternates(tokens[1..], false)
+    :and_word | :or_word => not wants_license and alternates(tokens[1..], true)
+  }
+}
+
+// The words surely stand for these tokens, and there are no others that they might stand for.
+pub spec fn is_sole_reading(text: Declaration, tokens: [Token]) -> Bool {
+  Certainty.surely.reads(text, 0, tokens) and every other: List<Token> {
+    if Certainty.possibly.reads(text, 0, other) and alternates(other, true) { other == tokens }
+  }
 }

@@ -93,9 +93,10 @@ fn Name.with_exception(self, second: Name) -> Resolution {
   :unclear([Problem { reason: :misplaced_exception, name: second.text }])
 }
 
-// The operand has some words, and if it's clear, the table leaves no doubt what they name.
+// The operand has some words, and either has a problem or surely names its license.
 pub spec fn Operand.is_sound(self, declaration: Declaration, start: Int) -> Bool {
   start < @end <= declaration.words.size
+    and (if @resolution is :unclear(found) { not found.is_empty() })
     and if @resolution is :license(license) {
       Certainty.surely.names(declaration, start, @end, license)
     }
