@@ -1,7 +1,7 @@
 // What an author's words say. The reader's claims are stated in these terms, and no code runs them.
 import ./aliases { Meaning }
 import ./names { Declaration }
-import ./terms { License }
+import ./terms { License, Terms }
 import ./tokens { Token }
 
 // A name `surely` means something if the table gives it no other meaning. It `possibly` means
@@ -86,5 +86,59 @@ pub spec fn alternates(tokens: [Token], wants_license: Bool) -> Bool {
 pub spec fn is_sole_reading(text: Declaration, tokens: [Token]) -> Bool {
   Certainty.surely.reads(text, 0, tokens) and every other: List<Token> {
     if Certainty.possibly.reads(text, 0, other) and alternates(other, true) { other == tokens }
+  }
+}
+
+// Whether the tokens in `start..end` are one license, or a phrase in parentheses.
+pub spec fn is_operand(tokens: [Token], start: Int, end: Int, terms: Terms) -> Bool {
+  decreases (end - start, 0)
+
+  if not (0 <= start < end <= tokens.size) { return false }
+  if tokens[start] is :license(license) {
+    return end == start + 1 and terms is :license(named) and named == license
+  }
+
+  tokens[start] is :open
+    and tokens[end - 1] is :close
+    and start + 2 < end
+    and is_phrase(tokens, start + 1, end - 1, terms)
+}
+
+// Whether they are an operand for each of the parts, in order, with the operator between them.
+pub spec fn is_series(
+  tokens: [Token],
+  start: Int,
+  end: Int,
+  operator: Token,
+  parts: [Terms],
+) -> Bool {
+  decreases (end - start, 1)
+
+  if not (0 <= start < end <= tokens.size) { return false }
+  last = parts.last() else return false
+  if parts.size == 1 { return is_operand(tokens, start, end, last) }
+  any at in start + 1..end - 1 {
+    tokens[at] == operator
+      and is_series(tokens, start, at, operator, parts[..parts.size - 1])
+      and is_operand(tokens, at + 1, end, last)
+  }
+}
+
+// Whether they are one operand, or several that are all joined by `and`, or all joined by `or`.
+pub spec fn is_phrase(tokens: [Token], start: Int, end: Int, terms: Terms) -> Bool {
+  decreases (end - start, 2)
+
+  if not (0 <= start < end <= tokens.size) { return false }
+  is_operand(tokens, start, end, terms) or match terms {
+    :license(_) => false
+    :all(parts) => parts.size > 1 and is_series(tokens, start, end, :and_word, parts)
+    :either(parts) => parts.size > 1 and is_series(tokens, start, end, :or_word, parts)
+  }
+}
+
+// Whether the text's only reading is a phrase with these terms.
+pub spec fn says(text: Declaration, terms: Terms) -> Bool {
+  any tokens: List<Token> {
+    is_sole_reading(text, tokens) and is_phrase(tokens, 0, tokens.size, terms)
   }
 }

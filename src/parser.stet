@@ -1,5 +1,7 @@
 // Parses one declaration into terms.
 import ./aliases { Aliases }
+import ./grammar { is_operand, is_phrase, is_series, says }
+import ./names { Declaration }
 import ./problems { unclear }
 import ./terms { Terms }
 import ./tokens { Token, tokens_of }
@@ -13,6 +15,9 @@ fn Parser.eat(edit self, token: Token) -> Bool {
 }
 
 fn Parser.operand(edit self) -> Terms {
+  claim @tokens == old @tokens
+  claim if succeeds { is_operand(@tokens, old @at, @at, result) }
+
   if @tokens.get(@at) is some(:license(license)) {
     @at += 1
     return :license(license)
@@ -28,9 +33,15 @@ fn Parser.operand(edit self) -> Terms {
 // and SPDX's precedence would then offer A alone.
 fn Parser.phrase(edit self) -> Terms {
   max_depth 1000  // This keeps one absurd declaration from overflowing the stack.
+  claim @tokens == old @tokens
+  claim if succeeds { is_phrase(@tokens, old @at, @at, result) }
 
   var parts: List<Terms> = [@operand()], has_and = false, has_or = false
   loop {
+    invariant @tokens == old @tokens and (parts.size > 1) == (has_and or has_or)
+    invariant if not has_or { is_series(@tokens, old @at, @at, :and_word, parts) }
+    invariant if not has_and { is_series(@tokens, old @at, @at, :or_word, parts) }
+
     if @eat(:and_word) { has_and = true } else if @eat(:or_word) { has_or = true } else { break }
 
     parts.push(@operand())
@@ -42,6 +53,10 @@ fn Parser.phrase(edit self) -> Terms {
 
 // Fails with problems.Unclear unless the text has exactly one meaning.
 pub fn parse(text: Str, aliases: Aliases) -> Terms {
+  // The terms are what the author wrote: the same licenses in the same order, each with its own
+  // exception, under the same `and`s, `or`s and parentheses.
+  claim if succeeds { says(Declaration(text, aliases), result) }
+
   var parser = Parser { tokens: tokens_of(text, aliases) }
   terms = parser.phrase() catch TooDeep(_) { fail unclear(:too_deep) }
   if parser.at < parser.tokens.size { fail unclear(:malformed) }
