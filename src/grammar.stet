@@ -136,9 +136,16 @@ pub spec fn is_phrase(tokens: [Token], start: Int, end: Int, terms: Terms) -> Bo
   }
 }
 
-// Whether the text's only reading is a phrase with these terms.
-pub spec fn says(text: Declaration, terms: Terms) -> Bool {
+// Whether all the words together are a phrase with these terms.
+pub spec fn Certainty.says(self, text: Declaration, terms: Terms) -> Bool {
   any tokens: List<Token> {
-    is_sole_reading(text, tokens) and is_phrase(tokens, 0, tokens.size, terms)
+    @reads(text, 0, tokens) and is_phrase(tokens, 0, tokens.size, terms)
+  }
+}
+
+// The words surely say this, and there's nothing else that they might say.
+pub spec fn says_only(text: Declaration, terms: Terms) -> Bool {
+  Certainty.surely.says(text, terms) and every other: Terms {
+    if Certainty.possibly.says(text, other) { other == terms }
   }
 }
