@@ -1,7 +1,9 @@
 // Converts one release, by combining its own declaration with its folders' overrides.
 import json { Json }
 import ./aliases { Aliases }
-import ./choice { Choice, allows, choose }
+import ./choice { Choice, Record, allows, choose }
+import ./grammar { says_only }
+import ./names { Declaration }
 import ./options { Option, covers_one }
 import ./parser
 import ./problems { Problem }
@@ -32,12 +34,19 @@ type Parsed = clear(Terms) | unclear(List<Problem>)
 fn Release.declarations(self) -> List<Declared> {
   claim result.has(Declared { folder: none, text: @license else "" })
   claim every folder, text in @folders { result.has(Declared { folder, text }) }
+  claim every declared in result {
+    declared.text
+      == if declared.folder is some(folder) { @folders.get(folder) } else { @license else "" }
+  }
 
   overrides = @folders.map((folder, text) => Declared { folder, text })
   [Declared { folder: none, text: @license else "" }] + overrides
 }
 
 fn Declared.parsed(self, aliases: Aliases) -> Parsed {
+  claim if result is :clear(terms) { says_only(Declaration(@text, aliases), terms) }
+  claim if parser.parse(@text, aliases) returns terms { result == :clear(terms) }
+
   terms = parser.parse(@text, aliases) catch e {
     return :unclear(e.problems.map(problem => Problem { ..problem, folder: @folder }))
   }
@@ -47,6 +56,12 @@ fn Declared.parsed(self, aliases: Aliases) -> Parsed {
 
 spec fn meets_all(accepted: Option, parts: [Parsed]) -> Bool {
   every part in parts { part is :clear(terms) and satisfies(accepted, terms) }
+}
+
+spec fn loses_only_if_needed(choice: Choice, parts: [Parsed]) -> Bool {
+  choice.lost.is_empty() or every record: Record {
+    any accepted: Option { allows(record, accepted) != meets_all(accepted, parts) }
+  }
 }
 
 fn decide(parts: [Parsed], max_options: Int) -> Verdict {
@@ -62,11 +77,18 @@ fn decide(parts: [Parsed], max_options: Int) -> Verdict {
     every option in choice.lost { not allows(choice.record, option) }
   }
 
+  claim if result is :converted(choice) { loses_only_if_needed(choice, parts) }
+  claim if result is :review(problems) and parts.all(part => part is :clear(_)) {
+    problems == [Problem { reason: :too_many_options }]
+  }
+
   var clear = List<Terms>(), found = List<Problem>()
   for at, part in parts {
     invariant if clear.size == at {
       every done in 0..at { parts[done] == :clear(clear[done]) }
     }
+
+    invariant clear.size == parts[..at].count(done => done is :clear(_))
 
     match part {
       :clear(terms) => clear.push(terms)
@@ -82,7 +104,25 @@ fn decide(parts: [Parsed], max_options: Int) -> Verdict {
   :converted(chosen)
 }
 
+// The words have just one meaning, and whatever meets the record meets that.
+spec fn keeps_within(record: Record, text: Declaration) -> Bool {
+  any terms: Terms {
+    says_only(text, terms) and every accepted: Option {
+      if allows(record, accepted) { satisfies(accepted, terms) }
+    }
+  }
+}
+
 pub fn convert(release: Release, aliases: Aliases, max_options: Int) -> Verdict {
+  // Nobody is offered a choice that the author's own words didn't give, for the release or for any
+  // of its folders.
+  claim if result is :converted(choice) {
+    keeps_within(choice.record, Declaration(release.license else "", aliases))
+      and every _, text in release.folders {
+        keeps_within(choice.record, Declaration(text, aliases))
+      }
+  }
+
   // A release is converted only if each of its declarations is clear, and whatever meets the new
   // record meets each of them.
   claim if result is :converted(choice) {
@@ -93,17 +133,27 @@ pub fn convert(release: Release, aliases: Aliases, max_options: Int) -> Verdict 
     }
   }
 
+  spec parts = release.declarations().map(declared => declared.parsed(aliases))
+
   // The new record and the lost options together are exactly what the declarations offered, and
   // no option is in both.
   claim if result is :converted(choice) {
     every accepted: Option {
-      meets_all(accepted, release.declarations().map(declared => declared.parsed(aliases)))
+      meets_all(accepted, parts)
         == (allows(choice.record, accepted) or covers_one(accepted, choice.lost))
     }
   }
 
   claim if result is :converted(choice) {
     every option in choice.lost { not allows(choice.record, option) }
+  }
+
+  // Nothing is lost if any one list could have said all that the declarations do together.
+  claim if result is :converted(choice) { loses_only_if_needed(choice, parts) }
+
+  // A release whose declarations are all clear only goes to review for having too many options.
+  claim if result is :review(problems) and parts.all(part => part is :clear(_)) {
+    problems == [Problem { reason: :too_many_options }]
   }
 
   decide(release.declarations().map(declared => declared.parsed(aliases)), max_options)
