@@ -30,9 +30,26 @@ data ProblemEntry is Json {
   message: Text,
 }
 
+// Whether the list is there, and has just the labels of these licenses.
+spec fn lists(written: List<Text>?, licenses: [License]) -> Bool {
+  written is some(texts) and texts.size == licenses.size and every at, license in licenses {
+    texts[at].bytes
+      == license.id.bytes
+        + if license.exception is some(id) { " WITH ".bytes + id.bytes } else { [] }
+  }
+}
+
 fn labels(licenses: [License]) -> List<Text> { licenses.map(license => license.label()) }
 
 fn record_entry(group: Group) -> RecordEntry {
+  claim result.package == group.package and result.versions == group.versions
+
+  // All-of is never written as any-of, and each exception is written with its own license.
+  claim match group.choice.record {
+    :all_of(licenses) => lists(result.all_of, licenses) and result.any_of is none
+    :any_of(licenses) => lists(result.any_of, licenses) and result.all_of is none
+  }
+
   entry = RecordEntry { package: group.package, versions: group.versions }
   match group.choice.record {
     :all_of(licenses) => RecordEntry { ..entry, all_of: labels(licenses) }
@@ -41,11 +58,22 @@ fn record_entry(group: Group) -> RecordEntry {
 }
 
 fn lost_entry(group: Group) -> LostEntry {
+  claim result.package == group.package and result.versions == group.versions
+  claim result.options.size == group.choice.lost.size
+    and every at, option in group.choice.lost { lists(result.options[at], option) }
+
   options = group.choice.lost.map(option => labels(option))
   LostEntry { package: group.package, versions: group.versions, options }
 }
 
 fn review_entry(review: Review) -> ReviewEntry {
+  // The reviewer sees the author's original text.
+  claim result.package == review.release.package and result.version == review.release.version
+  claim result.license == review.release.license
+  claim every folder: Text {
+    result.folders?.get(folder) == review.release.folders.get(folder)
+  }
+
   release = review.release
   ReviewEntry {
     package: release.package,
