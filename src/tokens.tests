@@ -70,3 +70,134 @@ test "a missing name or operator is refused" {
   expect outcome(each("MIT or", "and MIT", "MIT or or Zlib", "()", "MIT (Zlib)", "(MIT) Zlib"))
     == "malformed"
 }
+
+// The claims say that a doubtful declaration is refused. This model also says which are accepted.
+
+table Sense    | cells: Str {
+  first        | "L1,"
+  second       | "L2,"
+  exception    | ",E"
+  with_its_own | "L1,E"
+  undecided    | ","
+}
+
+data ModelRow { name: Text, sense: Sense }
+
+// A token's spelling, which is "?" for a known name that isn't one license, and where it stops.
+data Step { spelling: Text, end: Int }
+
+fn senses_of(name: [Str], rows: [ModelRow]) -> List<Sense> {
+  Sense.all.filter(sense => rows.has(ModelRow { name: name.join(" "), sense }))
+}
+
+table spell(license: Sense, exception: Sense?) -> Str {
+  :first        | none             => "L1"
+  :second       | none             => "L2"
+  :with_its_own | none             => "L1 WITH E"
+  :first        | some(:exception) => "L1 WITH E"
+  :second       | some(:exception) => "L2 WITH E"
+  _             | _                => "?"
+}
+
+// Returns each thing that all of these words may be, where a license is expected.
+fn model_licenses(written: [Str], rows: [ModelRow]) -> List<Text> {
+  var found = List<Text>()
+  whole = senses_of(written, rows)
+  if not whole.is_empty() {
+    found.push(if whole is [sense] { spell(sense, none) } else { "?" })
+  }
+
+  for at, word in written {
+    before = senses_of(written[..at], rows)
+    after = senses_of(written[at + 1..], rows)
+    if word != "with" or before.is_empty() or after.is_empty() { continue }
+    found.push_unique(if before is [left] and after is [right] { spell(left, right) } else { "?" })
+  }
+
+  found
+}
+
+// Tries every way to split the words from `at` on.
+fn model_readings(
+  written: [Str],
+  at: Int,
+  wants_license: Bool,
+  rows: [ModelRow],
+) -> List<List<Step>> {
+  if at == written.size {
+    return if wants_license { [] } else { [[]] }
+  }
+
+  var firsts = List<Step>()
+  if wants_license {
+    if written[at] == "(" { firsts.push(Step { spelling: "(", end: at + 1 }) }
+    for end in at + 1..=written.size {
+      firsts.extend(model_licenses(written[at..end], rows).map(spelling => Step { spelling, end }))
+    }
+  } else {
+    if written[at] == ")" { firsts.push(Step { spelling: ")", end: at + 1 }) }
+    if written[at] == "and" { firsts.push(Step { spelling: "&", end: at + 1 }) }
+    if written[at] == "or" { firsts.push(Step { spelling: "|", end: at + 1 }) }
+  }
+
+  firsts.flat_map(first => {
+    rests = model_readings(written, first.end, first.spelling is "(" | "&" | "|", rows)
+    rests.map(rest => [first] + rest)
+  })
+}
+
+// Returns whether the text was accepted.
+fn check_against_model(written: [Str], rows: [ModelRow]) -> Bool {
+  lines = rows.map(row => "{row.name},{row.sense.cells}\n")
+  known = aliases.read("name,license,exception\n" + lines.join(""))
+  readings = model_readings(written, 0, true, rows)
+  tokens = tokens_of(written.join(" "), known) catch e {
+    expect readings.size != 1 or readings[0].any(step => step.spelling == "?")
+    expect not e.problems.is_empty()
+    return false
+  }
+
+  expect readings.map(reading => reading.map(step => step.spelling))
+    == [tokens.map(token => spelling(token))]
+  true
+}
+
+test "words are accepted just when they have one clear reading, however the names overlap" {
+  text = each(
+    "a or b and a",
+    "a with x or b",
+    "a or b with x",
+    "( a or b ) and a",
+    "a ( b ) or unknown",
+    "a or unknown with x",
+    "a with x with x",
+    "a and or b",
+  )
+
+  // Any two runs of the words may also be names, with any meanings.
+  written = text.words().list()
+  var extras = List<ModelRow>()
+  for start in 0..written.size {
+    for end in start + 1..=written.size {
+      if written[start..end].all(word => word is "(" | ")" | "and" | "or" | "with") { continue }
+      extras.extend(Sense.all.map(sense => ModelRow { name: written[start..end].join(" "), sense }))
+    }
+  }
+
+  var accepted = 0
+  for at, one in extras {
+    for other in extras[at..] {
+      rows = [
+        ModelRow { name: "a", sense: :first },
+        ModelRow { name: "b", sense: :second },
+        ModelRow { name: "x", sense: :exception },
+        one,
+        other,
+      ]
+
+      if check_against_model(written, rows) { accepted += 1 }
+    }
+  }
+
+  expect accepted > 0
+}
