@@ -55,3 +55,37 @@ test "a faulty table is refused" {
     == "a row has a different number of cells than the header, on line 2"
   expect refusal("") == "name: there's no column with this name, on line 1"
 }
+
+// Any of these could be mistaken for CSV's own syntax, or for the header.
+table Awkward | name: Str         | cell: Str {
+  comment     | "#1"              | "#1"
+  comma       | "GPL, v2"         | `"GPL, v2"`
+  quote       | `"New" BSD`       | `"""New"" BSD"`
+  two_lines   | "Old\nstyle"      | "\"Old\nstyle\""
+  header      | "name"            | "name"
+  accented    | "Licence Libre é" | "Licence Libre é"
+}
+
+test "every row of the file reaches the lookup" (names: List<Awkward>) {
+  var rows = ""
+  for at, awkward in names { rows.add("{awkward.cell},L{at},\n") }
+  for awkward in Awkward.all {
+    var expected = List<Meaning>()
+    for at, listed in names {
+      if listed == awkward { expected.push(:license(license("L{at}"))) }
+    }
+
+    expect look_up(rows, awkward.name) == expected
+  }
+}
+
+test "a table is refused if reading it could drop or merge rows" {
+  text = each(
+    "name,license,exception,license\nBSD,BSD-2,,BSD-3",
+    "name,license,exception\nBSD,BSD-2,\nBSD,BSD-3",
+    "name,license,exception,note\nBSD,BSD-2,,\"unclosed\nBSD,BSD-3,,",
+    "name,license,exception,note\nBSD,BSD-2,,5\" disk\nBSD,BSD-3,,3\" disk",
+  )
+
+  expect read(text) fails InvalidTable { .. }
+}

@@ -7,6 +7,8 @@ import subprocess
 with open("table", "w") as table:
     table.write("name,license,exception\n")
     table.writelines(f"The Number {n} License,L{n},\n" for n in range(1000))
+    table.writelines(["Far Apart,L1,\n", *(f"Filler {n},L1,\n" for n in range(50_000))])
+    table.write("Far Apart,L2,\n")
 
 
 def convert(releases):
@@ -57,3 +59,13 @@ assert len(report["records"][0]["any_of"]) == 1000
 assert reason(convert_one("L0", choices(60))) == "too_many_options"
 assert reason(convert_one("(" * 100_000 + "L0" + ")" * 100_000)) == "too_deep"
 assert reason(convert_one("word " * 100_000)) == "unknown_name"
+
+# The table's last row still counts, and so does the last word of a line that's megabytes long.
+assert reason(convert_one("Far Apart")) == "ambiguous_name"
+report = convert_one("L1" + " " * 10_000_000 + "and L2")
+assert report["records"][0]["all_of"] == ["L1", "L2"]
+
+# Each of many releases in review keeps its own text.
+unclear = [{"package": "p", "version": str(n), "license": f"Mine {n}"} for n in range(20_000)]
+report = convert(unclear)
+assert [{key: entry[key] for key in unclear[0]} for entry in report["review"]] == unclear
