@@ -1,7 +1,9 @@
 // What an author's words say. The reader's claims are stated in these terms, and no code runs them.
+part proofs/grammar
+
 import ./aliases { Meaning }
 import ./names { Declaration }
-import ./terms { License, Terms }
+import ./terms { License, Terms, satisfies }
 import ./tokens { Token }
 
 // A name `surely` means something if the table gives it no other meaning. It `possibly` means
@@ -147,5 +149,30 @@ pub spec fn Certainty.says(self, text: Declaration, terms: Terms) -> Bool {
 pub spec fn says_only(text: Declaration, terms: Terms) -> Bool {
   Certainty.surely.says(text, terms) and every other: Terms {
     if Certainty.possibly.says(text, other) { other == terms }
+  }
+}
+
+// A check on the definitions above, from the user's side. If the author wrote no `or`, nobody is
+// let off anything: each plain word is part of the name of a license that they have to accept.
+pub proof fn no_choice_without_or(text: Declaration, terms: Terms, accepted: [License], at: Int) {
+  require Certainty.surely.says(text, terms), satisfies(accepted, terms)
+  require every word in text.words { word.kind is not :or_word }
+  require text.kind_at(at) == :plain
+  claim any license in accepted { is_in_name(text, at, license) }
+
+  prove every tokens: List<Token> {
+    if Certainty.surely.reads(text, 0, tokens) and is_phrase(tokens, 0, tokens.size, terms) {
+      any license in accepted { is_in_name(text, at, license) }
+    }
+  } by {
+    or_needs_its_word(text, 0, tokens)
+    word_has_its_token(text, 0, tokens, at)
+    phrase_needs_each(tokens, 0, tokens.size, terms, accepted)
+  }
+}
+
+spec fn is_in_name(text: Declaration, at: Int, license: License) -> Bool {
+  any start in 0..=at {
+    any end in at + 1..=text.words.size { Certainty.surely.names(text, start, end, license) }
   }
 }

@@ -16,10 +16,16 @@ pub data Operand { resolution: Resolution, end: Int }
 pub data Declaration { text: Str, words: List<Word>, aliases: read Aliases }
 
 pub fn Declaration.new(text: Str, aliases: Aliases) -> Declaration {
+  claim result.words == words.split(text) and identical(result.aliases, aliases)
+
   Declaration { text, words: words.split(text), aliases }
 }
 
-pub fn Declaration.kind_at(self, at: Int) -> words.Kind? { @words.get(at)?.kind }
+pub fn Declaration.kind_at(self, at: Int) -> words.Kind? {
+  claim if 0 <= at < @words.size { result == @words[at].kind } else { result is none }
+
+  @words.get(at)?.kind
+}
 
 fn Declaration.name(self, start: Int, end: Int) -> Name {
   text = @text[@words[start].start..@words[end - 1].end]
