@@ -174,7 +174,10 @@ proof fn one_list_has_simple_options(record: Record, options: [Option]) {
   prove every option in options { allows(record, option) }
 
   match record {
-    :all_of(licenses) => { prove covers_one(licenses, options) }
+    :all_of(licenses) => {
+      // The list covers some option, and every option covers the list, so they're all that one.
+      prove covers_one(licenses, options)
+    }
     :any_of(licenses) => {
       prove every license in licenses { covers_one([license], options) } by {
         prove allows(record, [license])

@@ -132,7 +132,6 @@ pub fn Declaration.operands(self, start: Size) -> List<Operand> {
   var operands = List<Operand>()
   known = @known_names(start)
   for index, name in known {
-    invariant every operand in operands { operand.is_sound(self, start) }
     invariant every done in known[..index] { @has_each_reading(operands, start, done.end) }
 
     @add_operands(edit operands, start, name)

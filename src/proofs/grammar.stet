@@ -83,10 +83,6 @@ proof fn series_needs_each(
     }
   } by {
     phrase_needs_each(tokens, at + 1, end, last, accepted)
-    if earlier.size == 1 {
-      phrase_needs_each(tokens, start, at, earlier[0], accepted)
-    } else {
-      series_needs_each(tokens, start, at, earlier, accepted)
-    }
+    if earlier.size > 1 { series_needs_each(tokens, start, at, earlier, accepted) }
   }
 }

@@ -30,10 +30,7 @@ proof fn tail_grows(
   decreases parts.size
   claim is_tail(tokens, at, end, operator, parts + [last])
 
-  if parts.is_empty() {
-    prove is_tail(tokens, end, end, operator, (parts + [last])[1..])
-  } else {
-    prove (parts + [last])[1..] == parts[1..] + [last]
+  if not parts.is_empty() {
     prove every next in at + 2..=middle {
       if is_tail(tokens, next, middle, operator, parts[1..]) {
         is_tail(tokens, next, end, operator, parts[1..] + [last])
@@ -57,12 +54,9 @@ proof fn series_has_first(tokens: [Token], start: Int, end: Int, operator: Token
   decreases parts.size
   claim has_first(tokens, start, end, operator, parts)
 
-  if parts.size == 1 {
-    prove is_tail(tokens, end, end, operator, parts[1..])
-  } else {
+  if parts.size > 1 {
     spec earlier = parts[..parts.size - 1]
     spec last = parts[parts.size - 1]
-    prove parts[1..] == earlier[1..] + [last]
     prove every middle in start + 1..end - 1 {
       if tokens[middle] == operator
           and is_series(tokens, start, middle, operator, earlier)
@@ -133,6 +127,7 @@ proof fn phrase_alternates(tokens: [Token], start: Int, end: Int, terms: Terms) 
   decreases (end - start, 2)
   claim alternates(tokens[start..], true)
 
+  // There's a case for each form that a phrase can take.
   if is_operand(tokens, start, end, terms) {
     operand_alternates(tokens, start, end, terms)
   } else if terms is :all(parts) {
@@ -160,7 +155,6 @@ proof fn series_alternates(tokens: [Token], start: Int, end: Int, operator: Toke
         alternates(tokens[start..], true)
       }
     } by {
-      operand_alternates(tokens, at + 1, end, last)
       series_alternates(tokens, start, at, operator, earlier)
     }
   }

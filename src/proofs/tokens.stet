@@ -104,12 +104,8 @@ proof fn table_is_sure(text: Declaration, readings: [Reading], at: Int, wants_li
   if 0 <= at < text.words.size and tokens_from(text, readings, at, wants_license) is some(tokens) {
     if wants_license and readings[at] is :operand(operand) {
       table_is_sure(text, readings, operand.end, false)
-      prove Certainty.surely.spells(text, at, operand.end, tokens[0])
-      prove Certainty.surely.reads(text, operand.end, tokens[1..])
     } else {
       table_is_sure(text, readings, at + 1, text.words[at].kind is not :close)
-      prove Certainty.surely.spells(text, at, at + 1, tokens[0])
-      prove Certainty.surely.reads(text, at + 1, tokens[1..])
     }
   }
 }
@@ -139,7 +135,6 @@ proof fn table_misses_nothing(
       }
     } by {
       table_misses_nothing(text, readings, end, token is :open | :and_word | :or_word, other[1..])
-      prove other == [token] + other[1..]
     }
   }
 }
