@@ -64,6 +64,15 @@ spec fn loses_only_if_needed(choice: Choice, parts: [Parsed]) -> Bool {
   }
 }
 
+spec fn keeps_the_easiest(record: Record, parts: [Parsed]) -> Bool {
+  every accepted: Option {
+    if meets_all(accepted, parts) {
+      (if accepted is [license] { allows(record, [license]) })
+        and if record is :all_of(kept) { kept.size <= accepted.size }
+    }
+  }
+}
+
 fn decide(parts: [Parsed], max_options: Int) -> Verdict {
   claim if result is :converted(_) { parts.all(part => part is :clear(_)) }
   claim if result is :converted(choice) {
@@ -78,6 +87,7 @@ fn decide(parts: [Parsed], max_options: Int) -> Verdict {
   }
 
   claim if result is :converted(choice) { loses_only_if_needed(choice, parts) }
+  claim if result is :converted(choice) { keeps_the_easiest(choice.record, parts) }
   claim if result is :review(problems) and parts.all(part => part is :clear(_)) {
     problems == [Problem { reason: :too_many_options }]
   }
@@ -150,6 +160,9 @@ pub fn convert(release: Release, aliases: Aliases, max_options: Int) -> Verdict 
 
   // Nothing is lost if any one list could have said all that the declarations do together.
   claim if result is :converted(choice) { loses_only_if_needed(choice, parts) }
+
+  // A license that's enough by itself is kept, and an all-of list is as short as any option.
+  claim if result is :converted(choice) { keeps_the_easiest(choice.record, parts) }
 
   // A release whose declarations are all clear only goes to review for having too many options.
   claim if result is :review(problems) and parts.all(part => part is :clear(_)) {
