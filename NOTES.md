@@ -32,6 +32,8 @@ The spec is silent on these. Each has the answer that the program gives today.
 - An override never cancels another declaration, even for the top folder or inside another override.
   The records don't list files, so nothing shows that the other has no files left to cover.
 - An unclear name sends a release to review even where simplifying would have removed it.
+- Words that split into known names in two ways go to review, even if one of the ways has a
+  misplaced exception or parentheses that don't balance.
 - A single license is written as an all-of list. Lists are sorted by id, with capitals first.
 - A release in review ends its package's group, so no group spans one.
 - Every listing of a repeated release goes to review, even if the listings agree.
