@@ -30,6 +30,10 @@ spec fn Migration.times_given(self, package: Text, version: Text) -> Int {
     )
 }
 
+spec fn Migration.times_reviewed(self, release: Release) -> Int {
+  @reviews.count(review => identical(review.release, release))
+}
+
 spec fn Migration.has_record(self, release: Release, choice: Choice) -> Bool {
   any group in @groups {
     group.package == release.package
@@ -64,6 +68,12 @@ fn Migration.add(edit self, release: Release, take verdict: Verdict) {
       @times_given(package, version)
         == (old self).times_given(package, version) + times_listed([release], package, version)
     }
+  }
+
+  claim every other: Release {
+    @times_reviewed(other)
+      == (old self).times_reviewed(other)
+        + Int((old verdict) is :review(_) and identical(release, other))
   }
 
   match take verdict {
@@ -103,6 +113,13 @@ pub fn migrate(releases: [Release], aliases: Aliases, max_options: Int) -> Migra
     }
   }
 
+  // That goes for listings that are word for word the same too, so none of them is converted.
+  claim every repeated: Release {
+    if times_listed(releases, repeated.package, repeated.version) > 1 {
+      result.times_reviewed(repeated) == releases.count(release => identical(release, repeated))
+    }
+  }
+
   var listings = Map<(Text, Text), Int>()
   for at, release in releases {
     invariant every package: Text {
@@ -127,6 +144,13 @@ pub fn migrate(releases: [Release], aliases: Aliases, max_options: Int) -> Migra
         migration.has(done, convert(done, aliases, max_options))
       } else {
         migration.has(done, :review([Problem { reason: :duplicate_release }]))
+      }
+    }
+
+    invariant every repeated: Release {
+      if times_listed(releases, repeated.package, repeated.version) > 1 {
+        migration.times_reviewed(repeated)
+          == releases[..at].count(done => identical(done, repeated))
       }
     }
 
