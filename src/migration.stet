@@ -133,6 +133,7 @@ pub fn migrate(releases: [Release], aliases: Aliases, max_options: Int) -> Migra
 
   var migration = Migration {}
   for at, release in releases {
+    // Each of the claims above holds for the releases so far.
     invariant every package: Text {
       every version: Text {
         migration.times_given(package, version) == times_listed(releases[..at], package, version)
