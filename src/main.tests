@@ -67,6 +67,14 @@ test "bad input is named, and leaves the earlier report alone" with scenarios {
   })
 }
 
+test "a second alias table is refused, and doesn't replace the first" with scenarios {
+  with_tool(() => {
+    write_file("more", "name,license,exception\nBSD,0BSD,")
+    expect run_command("-a table -a more", input: `{"package":"p","version":"1","license":"BSD"}`)
+      == refused("--aliases was given twice (see --help)")
+  })
+}
+
 test "an input is never overwritten" with scenarios {
   with_tool(() => {
     expect run_command("-a table old -o ./old") == refused("--out would overwrite an input")
