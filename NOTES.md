@@ -41,3 +41,4 @@ The spec is silent on these. Each has the answer that the program gives today.
 - An alias stands for one license or exception, and can't stand for a phrase such as `A or B`.
 - The alias table may have other columns, such as notes, which are ignored.
 - `--out` is refused if it's one of the inputs.
+- An option can only be given once, so a second alias table is refused.

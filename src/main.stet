@@ -93,7 +93,10 @@ fn finish(exit_code: u8, message: Str) -> u8 {
 }
 
 fn main() -> u8 {
-  arguments = cli.read<Arguments>("license-choices") catch e { return cli.report(e) }
+  arguments = cli.read<Arguments>("license-choices", reject_repeats: true) catch e {
+    return cli.report(e)
+  }
+
   run(arguments) catch failure {
     match failure {
       io.Error(unreadable) => finish(2, unreadable.unquoted())
