@@ -71,6 +71,14 @@ test "a missing name or operator is refused" {
     == "malformed"
 }
 
+test "a `with` that's in its place isn't blamed for a missing name" {
+  expect outcome(each("MIT with LLVM or", "GPL 2 with Classpath and and MIT")) == "malformed"
+}
+
+test "a known name that begins with a parenthesis isn't called unknown" {
+  expect outcome("(c) Acme terms or Mine", "(c) Acme terms,Acme,") == "unknown_name <Mine>"
+}
+
 // The claims say that a doubtful declaration is refused. This model also says which are accepted.
 
 table Sense    | cells: Str {
