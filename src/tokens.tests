@@ -79,6 +79,49 @@ test "a known name that begins with a parenthesis isn't called unknown" {
   expect outcome("(c) Acme terms or Mine", "(c) Acme terms,Acme,") == "unknown_name <Mine>"
 }
 
+// Each way to write a license soundly, with `sound_rows` in the table.
+table Sound            | text: Str {
+  one_word             | "MIT"
+  grouped              | "((MIT or Zlib))"
+  has_or               | "GPL 2 or later"
+  has_and              | "zlib and libpng license"
+  has_with             | "zlib with acknowledgement"
+  opens                | "(c) Acme terms"
+  closes               | "The MIT License (MIT)"
+  begins_with_operator | "With Love license"
+  excepted             | "Apache-2.0 with LLVM"
+  excepted_in_two_ways | "GPL 2 with Classpath"
+  excepted_at_length   | "zlib with acknowledgement with (new) linking exception"
+}
+
+const sound_rows = """
+  zlib with acknowledgement,zlib-acknowledgement,
+  (c) Acme terms,Acme,
+  With Love license,Love,
+  (new) linking exception,,Linking
+  """
+
+table Fault         | text: Str                      | problem: Str {
+  unknown           | "My terms"                     | "unknown_name <My terms>"
+  unknown_exception | "MIT with Mine"                | "unknown_name <Mine>"
+  ambiguous         | "BSD"                          | "ambiguous_name <BSD> BSD-2-Clause BSD-3-Clause"
+  exception_alone   | "LLVM"                         | "misplaced_exception <LLVM>"
+  group_excepted    | "(MIT) with LLVM"              | "misplaced_exception"
+  two_exceptions    | "MIT with LLVM with Classpath" | "misplaced_exception"
+  no_exception      | "MIT with"                     | "misplaced_exception"
+  no_name           | "MIT or"                       | "malformed"
+  no_operator       | "(MIT) Zlib"                   | "malformed"
+}
+
+test "a fault gets its own reason and no other, whatever sound licenses are around it" (
+  before: List<Sound>,
+  fault: Fault,
+  after: List<Sound>,
+) {
+  parts = before.map(sound => sound.text) + [fault.text] + after.map(sound => sound.text)
+  expect outcome(parts.join(each(" or ", " and ")), sound_rows) == fault.problem
+}
+
 // The claims say that a doubtful declaration is refused. This model also says which are accepted.
 
 table Sense    | cells: Str {
