@@ -1,7 +1,7 @@
 // Finds the alias table's names in a declaration, and says which license each stands for.
 import ./aliases { Aliases, Meaning }
 import ./grammar { Certainty }
-import ./problems { Problem }
+import ./problems { Problem, Unclear, unclear }
 import ./terms { License }
 import ./words { Word }
 
@@ -181,22 +181,37 @@ fn Declaration.add_operands(self, edit operands: List<Operand>, start: Size, nam
   }
 }
 
-// Lists the names that the table doesn't settle. It takes the longest name at each point, which is
-// a guess, so it's only for explaining a declaration that has been refused.
-pub fn Declaration.doubts(self) -> List<Problem> {
-  var doubts = List<Problem>(), at = 0
+// Returns the longest known name that begins here, or else the run of plain words.
+fn Declaration.likely_name(self, start: Size) -> Name? {
+  is_plain = @kind_at(start) == :plain
+  if not is_plain and @kind_at(start - 1) is some(:plain | :close) { return none }
+  if @known_names(start).last() is some(longest) { return longest }
+  if not is_plain { return none }
+  var end = start
+  while @kind_at(end) == :plain { end += 1 }
+  @name(start, end)
+}
+
+// Says why the words have no reading. It takes the longest name at each point, which is a guess, so
+// it's only for explaining a declaration that has been refused.
+pub fn Declaration.why_unreadable(self) -> Unclear {
+  var names = List<Name>(), has_stray_with = false, at = 0
   while at < @words.size {
-    if @kind_at(at) != :plain {
+    name = @likely_name(at) else {
+      if @kind_at(at) == :with_word { has_stray_with = true }
       at += 1
       continue
     }
 
-    var plain_end = at
-    while @kind_at(plain_end) == :plain { plain_end += 1 }
-    name = @known_names(at).last() else @name(at, plain_end)
-    if name.doubt() is some(doubt) { doubts.push(doubt) }
     at = name.end
+    names.push(name)
+    if @kind_at(at) == :with_word and @likely_name(at + 1) is some(exception) {
+      at = exception.end
+      names.push(exception)
+    }
   }
 
-  doubts
+  doubts = names.filter_map(name => name.doubt())
+  if not doubts.is_empty() { return Unclear { problems: doubts } }
+  unclear(if has_stray_with { :misplaced_exception } else { :malformed })
 }

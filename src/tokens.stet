@@ -83,13 +83,6 @@ fn readings_of(declaration: Declaration) -> List<Reading> {
   readings
 }
 
-fn why_unreadable(declaration: Declaration) -> Unclear {
-  doubts = declaration.doubts()
-  if not doubts.is_empty() { return Unclear { problems: doubts } }
-  has_stray_with = declaration.words.any(word => word.kind is :with_word)
-  unclear(if has_stray_with { :misplaced_exception } else { :malformed })
-}
-
 // Licenses alternate with `and` or `or` in the result, but its parentheses may not balance.
 pub fn tokens_of(text: Str, aliases: Aliases) -> List<Token> {
   // Every word is accounted for, and the tokens are the only ones that the author can have meant.
@@ -132,7 +125,7 @@ fn follow(declaration: Declaration, readings: [Reading]) -> List<Token> {
     }
 
     match readings[at] {
-      :impossible => fail why_unreadable(declaration)
+      :impossible => fail declaration.why_unreadable()
       :several => fail unclear(:ambiguous_wording)
       :group => {
         tokens.push(:open)
