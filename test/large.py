@@ -69,3 +69,10 @@ assert report["records"][0]["all_of"] == ["L1", "L2"]
 unclear = [{"package": "p", "version": str(n), "license": f"Mine {n}"} for n in range(20_000)]
 report = convert(unclear)
 assert [{key: entry[key] for key in unclear[0]} for entry in report["review"]] == unclear
+
+# Authors paste a license's whole text, so the table may have one as a name. It slows nothing else.
+whole_text = " and ".join(f"clause {n}" for n in range(2000))
+with open("table", "a") as table:
+    table.write(f"{whole_text},L7,\n")
+report = convert_one(" or ".join([whole_text, *["L8"] * 10_000]))
+assert report["records"][0]["any_of"] == ["L7", "L8"]
