@@ -1,0 +1,48 @@
+#!/usr/bin/env python3
+"""Checks that $PROGRAM's time follows how much it reads and writes, whatever shape that has."""
+import itertools
+import json
+import os
+import resource
+import subprocess
+
+# How many times longer than an ordinary registry an awkward one may take, for each byte. Work that
+# grows faster than its input goes far past this at the sizes below.
+MAX_SLOWDOWN = 100
+
+TABLE = "name,license,exception\n" + "".join(f"Number {n},L{n},\n" for n in range(2000))
+
+
+def seconds_per_byte(declarations, more_rows=""):
+    with open("table", "w") as table:
+        table.write(TABLE + more_rows)
+    releases = [{"package": f"p{n}", "version": "1", **d} for n, d in enumerate(declarations)]
+    lines = "".join(json.dumps(release) + "\n" for release in releases)
+    command = [os.environ["PROGRAM"], "--aliases", "table"]
+    before = resource.getrusage(resource.RUSAGE_CHILDREN).ru_utime
+    run = subprocess.run(command, input=lines, capture_output=True, text=True, timeout=60)
+    assert run.stdout, run.stderr
+    seconds = resource.getrusage(resource.RUSAGE_CHILDREN).ru_utime - before
+    return seconds / (len(TABLE) + len(more_rows) + len(lines) + len(run.stdout))
+
+
+ordinary = seconds_per_byte([{"license": "Number 1 or L2", "folders": {"a": "L3"}}] * 30_000)
+
+
+def check(shape, declaration, more_rows=""):
+    slowdown = seconds_per_byte([declaration], more_rows) / ordinary
+    assert slowdown <= MAX_SLOWDOWN, f"{shape}: {slowdown:.0f} times as slow as usual"
+
+
+# A long name in the table, beside declarations that are it, begin like it or have nothing of it.
+for joint, first in itertools.product([" ", " and ", " with ", ") ("], ["Whereas", "Number"]):
+    name = joint.join([first, *(f"clause{n}" for n in range(1000))])
+    texts = {
+        "the name itself": name,
+        "the name with a changed end": name + " too",
+        "other names": " or ".join(f"Number {n % 9}" for n in range(1000)),
+        "unknown names": " or ".join(["Mine"] * 1000),
+        "parentheses": "(" * 1000 + "L1" + ")" * 1000,
+    }
+    for kind, text in texts.items():
+        check(f"{kind}, with {name[:24]}... in the table", {"license": text}, f"{name},L1,\n")
