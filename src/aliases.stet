@@ -6,11 +6,13 @@ import ./words { Word }
 // A row with no id makes its name `undecided`.
 pub type Meaning = license(License) | exception(Text) | undecided
 
+pub type WordCount = Size where it >= 1
+
 pub type Aliases {
   by_key: Map<List<Text>, List<Meaning>> = Map(),
-  pub readonly most_words: Int = 0,  // in any one name
+  sizes: Map<Text, List<WordCount>> = Map(),  // of the names that begin with each word
 }
-  claim every key, _ in @by_key { key.size <= @most_words }
+  claim every key, _ in @by_key { key.is_empty() or (@sizes.get(key[0]) else []).has(key.size) }
 
 pub data InvalidTable { message: Text }
 
@@ -63,9 +65,9 @@ fn Aliases.add(edit self, name: Str, meaning: Meaning) {
     }
   }
 
-  name_words = words.split(name)
-  @by_key.get_or_insert(words.key_of(name_words), []).push_unique(meaning)
-  @most_words = max(@most_words, name_words.size)
+  key = words.key_of(words.split(name))
+  if key.first() is some(first) { @sizes.get_or_insert(first, []).push_unique(key.size) }
+  @by_key.get_or_insert(key, []).push_unique(meaning)
 }
 
 // Each id is also a name for itself.
@@ -107,8 +109,13 @@ pub fn read(text: Str) -> Aliases {
 
 // Returns all that the table says a name may mean, which is nothing if it's unknown.
 pub fn Aliases.meanings(self, name: [Word]) -> [Meaning] {
-  // So a search that stops at `most_words` misses no name.
-  claim if name.size > @most_words { result.is_empty() }
+  // So a search that only tries those sizes misses no name.
+  claim if name.first() is some(first) and not result.is_empty() {
+    @sizes_from(first).has(name.size)
+  }
 
   @by_key.get(words.key_of(name)) else []
 }
+
+// Returns how many words a name may have, if it begins with this one.
+pub fn Aliases.sizes_from(self, first: Word) -> [WordCount] { @sizes.get(first.key) else [] }

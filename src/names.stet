@@ -32,8 +32,8 @@ fn Declaration.name(self, start: Int, end: Int) -> Name {
   Name { text, meanings: @aliases.meanings(@words[start..end]), end }
 }
 
-// Returns the known names that begin here, shortest first. A name may contain `and`, `or`, `with`
-// and parentheses, but can't be followed by a plain word, which might change what it means.
+// Returns the known names that begin here. A name may contain `and`, `or`, `with` and parentheses,
+// but can't be followed by a plain word, which might change what it means.
 fn Declaration.known_names(self, start: Size) -> List<Name> {
   claim every name in result {
     start < name.end <= @words.size and name.meanings == @aliases.meanings(@words[start..name.end])
@@ -45,9 +45,18 @@ fn Declaration.known_names(self, start: Size) -> List<Name> {
     }
   }
 
+  first = @words.get(start) else return []
   var known = List<Name>()
-  for end in start + 1..=min(start + @aliases.most_words, @words.size) {
-    if @kind_at(end) == :plain { continue }
+  sizes = @aliases.sizes_from(first)
+  for index, size in sizes {
+    invariant every end in start + 1..=@words.size {
+      if @kind_at(end) != :plain and not @aliases.meanings(@words[start..end]).is_empty() {
+        known.any(name => name.end == end) or any later in sizes[index..] { start + later == end }
+      }
+    }
+
+    end = start + size
+    if end > @words.size or @kind_at(end) == :plain { continue }
     name = @name(start, end)
     if not name.meanings.is_empty() { known.push(name) }
   }
@@ -185,7 +194,7 @@ fn Declaration.add_operands(self, edit operands: List<Operand>, start: Size, nam
 fn Declaration.likely_name(self, start: Size) -> Name? {
   is_plain = @kind_at(start) == :plain
   if not is_plain and @kind_at(start - 1) is some(:plain | :close) { return none }
-  if @known_names(start).last() is some(longest) { return longest }
+  if @known_names(start).max_by(name => name.end) is some(longest) { return longest }
   if not is_plain { return none }
   var end = start
   while @kind_at(end) == :plain { end += 1 }
