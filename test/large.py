@@ -76,3 +76,9 @@ with open("table", "a") as table:
     table.write(f"{whole_text},L7,\n")
 report = convert_one(" or ".join([whole_text, *["L8"] * 10_000]))
 assert report["records"][0]["any_of"] == ["L7", "L8"]
+
+# Eight small choices, and then one that may bring in thousands of licenses, make only 512 options.
+with open("table", "a") as table:
+    table.writelines(f"Part {n},P{n},\n" for n in range(2000))
+report = convert_one("L0", [*choices(8), f"L99 or ({' and '.join(f'P{n}' for n in range(2000))})"])
+assert [len(option) for option in report["lost"][0]["options"]] == [10] * 255 + [2009] * 256
