@@ -46,3 +46,25 @@ for joint, first in itertools.product([" ", " and ", " with ", ") ("], ["Whereas
     }
     for kind, text in texts.items():
         check(f"{kind}, with {name[:24]}... in the table", {"license": text}, f"{name},L1,\n")
+
+
+def all_of(numbers):
+    return "(" + " and ".join(f"L{n}" for n in numbers) + ")"
+
+
+# Few enough options, each with many licenses, wherever those come and however they're joined.
+choices = [f"(L{2 * n} or L{2 * n + 1})" for n in range(8)]
+bundles = {
+    "required licenses": all_of(range(100, 700)),
+    "a choice of many licenses or one": f"(L99 or {all_of(range(100, 1300))})",
+    "a choice of many licenses or others": f"({all_of(range(100, 700))} or {all_of(range(700, 1300))})",
+}
+for (kind, bundle), at in itertools.product(bundles.items(), [0, 4, 8]):
+    parts = [*choices[:at], bundle, *choices[at:]]
+    folders = {f"vendor/{n}": part for n, part in enumerate(parts)}
+    check(f"{kind} after {at} choices", {"license": " and ".join(parts)})
+    check(f"{kind} after {at} folders", {"license": "L98", "folders": folders})
+
+for operators in [["and"], ["or"], ["and", "or"]]:
+    opened = "".join(f"(L{n} {operators[n % len(operators)]} " for n in range(600))
+    check(f"deep nesting of {operators}", {"license": opened + "L999" + ")" * 600})
