@@ -1,4 +1,6 @@
 // Simplifies nested terms into a flat list of the options that they offer.
+import bitset { BitSet }
+import ./catalog { Catalog }
 import ./terms { License, Terms, satisfies }
 
 // One way to meet the terms: comply with all of these licenses.
@@ -26,56 +28,125 @@ pub spec fn has_no_repeats(options: [Option]) -> Bool {
   every option in options { option.all_distinct(license => license) }
 }
 
-fn includes(larger: [License], smaller: [License]) -> Bool {
-  claim result == covers(larger, smaller)
-
-  // Options tend to begin with the licenses that all of them need, and to differ at the end.
-  smaller.find_last_where(license => not larger.has(license)) is none
-}
-
-fn includes_one(larger: [License], options: [Option]) -> Bool {
-  claim result == covers_one(larger, options)
-
-  options.any(option => includes(larger, option))
-}
-
-fn merge(left: [License], right: [License]) -> Option {
-  claim every accepted: Option {
-    covers(accepted, result) == (covers(accepted, left) and covers(accepted, right))
+// Returns every way to meet the terms that has no needless license. There can be exponentially
+// many, so this fails as soon as it holds more than `limit` for any part of the terms.
+pub fn options_of(terms: Terms, limit: Int) -> List<Option> {
+  // Simplifying neither adds a choice nor removes one.
+  claim if succeeds {
+    every accepted: Option { covers_one(accepted, result) == satisfies(accepted, terms) }
   }
 
-  claim if has_no_repeats([left, right]) { has_no_repeats([result]) }
+  claim if succeeds { is_minimal(result) and has_no_repeats(result) }
 
-  left + right.filter(license => not left.has(license))
+  catalog = Catalog.of(terms)
+  listed(sets_of(terms, catalog, limit), catalog)
+}
+
+fn listed(sets: [BitSet], catalog: Catalog) -> List<Option> {
+  claim every accepted: Option {
+    covers_one(accepted, result) == holds_one(catalog.numbers_of(accepted), sets)
+  }
+
+  claim if are_minimal(sets) { is_minimal(result) }
+  claim has_no_repeats(result)
+
+  var options = List<Option>()
+  for at, set in sets {
+    invariant options.size == at and every done in 0..at {
+      every accepted: Option {
+        covers(accepted, options[done]) == holds(catalog.numbers_of(accepted), sets[done])
+      }
+    }
+
+    invariant every done in 0..at {
+      every number: Int {
+        sets[done].has(number) == catalog.numbers_of(options[done]).has(number)
+      }
+    }
+
+    options.push(catalog.licenses_in(set))
+  }
+
+  options
+}
+
+// While it's being simplified, an option is the set of its licenses' numbers in a catalog.
+
+spec fn holds(held: [Int], set: BitSet) -> Bool {
+  every number: Int {
+    if set.has(number) { held.has(number) }
+  }
+}
+
+spec fn holds_one(held: [Int], sets: [BitSet]) -> Bool {
+  any set in sets { holds(held, set) }
+}
+
+spec fn are_minimal(sets: [BitSet]) -> Bool {
+  every i in 0..sets.size {
+    every j in 0..sets.size { i == j or not sets[i].has_all(sets[j]) }
+  }
+}
+
+fn includes_one(larger: BitSet, sets: [BitSet]) -> Bool { sets.any(set => larger.has_all(set)) }
+
+fn merge(take left: BitSet, right: BitSet) -> BitSet {
+  claim every held: List<Int> {
+    holds(held, result) == (holds(held, old left) and holds(held, right))
+  }
+
+  left.add_all(right)
+  left
 }
 
 // Adds an option unless an easier one is there, and removes those that it makes pointless.
-fn offer(edit options: List<Option>, take option: Option, limit: Int) {
-  claim every accepted: Option {
-    covers_one(accepted, options)
-      == (covers_one(accepted, old options) or covers(accepted, old option))
+fn offer(edit options: List<BitSet>, take option: BitSet, limit: Int) {
+  claim every held: List<Int> {
+    holds_one(held, options) == (holds_one(held, old options) or holds(held, old option))
   }
 
-  claim if is_minimal(old options) { is_minimal(options) }
-  claim if has_no_repeats(old options) and has_no_repeats([old option]) { has_no_repeats(options) }
+  claim if are_minimal(old options) { are_minimal(options) }
 
   if includes_one(option, options) { return }
-  options.retain(other => not includes(other, option))
+  options.retain(other => not other.has_all(option))
   options.push(option)
   if options.size > limit { fail TooManyOptions {} }
 }
 
-fn options_for_both(lefts: [Option], rights: [Option], limit: Int) -> List<Option> {
+// Offers the options of a part that has been simplified, so they needn't be compared to each other.
+fn offer_each(edit options: List<BitSet>, part: [BitSet], limit: Int) {
+  claim every held: List<Int> {
+    holds_one(held, options) == (holds_one(held, old options) or holds_one(held, part))
+  }
+
+  claim if are_minimal(old options) and are_minimal(part) { are_minimal(options) }
+
+  added = part.filter(option => not includes_one(option, options))
+  prove every held: List<Int> {
+    (holds_one(held, options) or holds_one(held, added))
+      == (holds_one(held, options) or holds_one(held, part))
+  }
+
+  options.retain(option => not includes_one(option, added))
+  prove every held: List<Int> {
+    (holds_one(held, options) or holds_one(held, added))
+      == (holds_one(held, old options) or holds_one(held, added))
+  }
+
+  options.append(added)
+  if options.size > limit { fail TooManyOptions {} }
+}
+
+fn options_for_both(lefts: [BitSet], rights: [BitSet], limit: Int) -> List<BitSet> {
   claim if succeeds {
-    every accepted: Option {
-      covers_one(accepted, result) == (covers_one(accepted, lefts) and covers_one(accepted, rights))
+    every held: List<Int> {
+      holds_one(held, result) == (holds_one(held, lefts) and holds_one(held, rights))
     }
   }
 
-  claim if succeeds { is_minimal(result) }
-  claim if succeeds and has_no_repeats(lefts) and has_no_repeats(rights) { has_no_repeats(result) }
+  claim if succeeds { are_minimal(result) }
 
-  var options = List<Option>()
+  var options = List<BitSet>()
   for left in lefts {
     // An option that already meets both sides needn't be paired with anything.
     if includes_one(left, rights) {
@@ -88,22 +159,21 @@ fn options_for_both(lefts: [Option], rights: [Option], limit: Int) -> List<Optio
   options
 }
 
-fn options_for_all(parts: [List<Option>], limit: Int) -> List<Option> {
+fn options_for_all(parts: [List<BitSet>], limit: Int) -> List<BitSet> {
   claim if succeeds {
-    every accepted: Option {
-      covers_one(accepted, result) == every part in parts { covers_one(accepted, part) }
+    every held: List<Int> {
+      holds_one(held, result) == every part in parts { holds_one(held, part) }
     }
   }
 
-  claim if succeeds { is_minimal(result) }
-  claim if succeeds and parts.all(part => has_no_repeats(part)) { has_no_repeats(result) }
+  claim if succeeds { are_minimal(result) }
 
   // Parts with no choice go first, since they may settle the choices in the others.
   ordered = parts.sorted_by(part => part.size)
-  var options: List<Option> = [[]]
+  var options: List<BitSet> = [BitSet()]
   for at, part in ordered {
-    invariant every accepted: Option {
-      covers_one(accepted, options) == every done in ordered[..at] { covers_one(accepted, done) }
+    invariant every held: List<Int> {
+      holds_one(held, options) == every done in ordered[..at] { holds_one(held, done) }
     }
 
     // Folders often repeat a declaration, which adds nothing.
@@ -114,53 +184,48 @@ fn options_for_all(parts: [List<Option>], limit: Int) -> List<Option> {
   options
 }
 
-fn options_for_either(parts: [List<Option>], limit: Int) -> List<Option> {
+fn options_for_either(parts: [List<BitSet>], limit: Int) -> List<BitSet> {
   claim if succeeds {
-    every accepted: Option {
-      covers_one(accepted, result) == any part in parts { covers_one(accepted, part) }
+    every held: List<Int> {
+      holds_one(held, result) == any part in parts { holds_one(held, part) }
     }
   }
 
-  claim if succeeds { is_minimal(result) }
-  claim if succeeds and parts.all(part => has_no_repeats(part)) { has_no_repeats(result) }
+  claim if succeeds and parts.all(part => are_minimal(part)) { are_minimal(result) }
 
-  var options = List<Option>()
-  for part in parts {
-    for option in part { offer(edit options, option, limit) }
-  }
-
+  var options = List<BitSet>()
+  for part in parts { offer_each(edit options, part, limit) }
   options
 }
 
-// Returns every way to meet the terms that has no needless license. There can be exponentially
-// many, so this fails as soon as it holds more than `limit` for any part of the terms.
-pub fn options_of(terms: Terms, limit: Int) -> List<Option> {
-  // Simplifying neither adds a choice nor removes one.
+fn sets_of(terms: Terms, catalog: Catalog, limit: Int) -> List<BitSet> {
   claim if succeeds {
-    every accepted: Option { covers_one(accepted, result) == satisfies(accepted, terms) }
+    every accepted: Option {
+      holds_one(catalog.numbers_of(accepted), result) == satisfies(accepted, terms)
+    }
   }
 
-  claim if succeeds { is_minimal(result) and has_no_repeats(result) }
+  claim if succeeds { are_minimal(result) }
 
   match terms {
-    :license(license) => [[license]]
-    :all(parts) => options_for_all(options_of_each(parts, limit), limit)
-    :either(parts) => options_for_either(options_of_each(parts, limit), limit)
+    :license(license) => [catalog.set_of(license)]
+    :all(parts) => options_for_all(sets_of_each(parts, catalog, limit), limit)
+    :either(parts) => options_for_either(sets_of_each(parts, catalog, limit), limit)
   }
 }
 
-fn options_of_each(parts: [Terms], limit: Int) -> List<List<Option>> {
+fn sets_of_each(parts: [Terms], catalog: Catalog, limit: Int) -> List<List<BitSet>> {
   claim if succeeds {
     result.size == parts.size and every at in 0..parts.size {
       every accepted: Option {
-        covers_one(accepted, result[at]) == satisfies(accepted, parts[at])
+        holds_one(catalog.numbers_of(accepted), result[at]) == satisfies(accepted, parts[at])
       }
     }
   }
 
-  claim if succeeds { result.all(part => has_no_repeats(part)) }
+  claim if succeeds { result.all(part => are_minimal(part)) }
 
-  var each_part = List<List<Option>>()
-  for part in parts { each_part.push(options_of(part, limit)) }
+  var each_part = List<List<BitSet>>()
+  for part in parts { each_part.push(sets_of(part, catalog, limit)) }
   each_part
 }
