@@ -18,6 +18,9 @@ pub type Migration {
 }
   claim every package, at in @latest { 0 <= at < @groups.size and @groups[at].package == package }
 
+  // There's no record that stands for no release, which counting the releases wouldn't notice.
+  claim every group in @groups { not group.versions.is_empty() }
+
 spec fn times_listed(releases: [Release], package: Text, version: Text) -> Int {
   releases.count(release => release.package == package and release.version == version)
 }
