@@ -38,6 +38,13 @@ test "an unknown name goes to review even where the logic doesn't need it" {
     == :review([Problem { reason: :unknown_name, name: "Mine" }])
 }
 
+test "a restriction that has a row with no id goes to review" {
+  known = aliases.read(alias_csv + "\nCommons Clause,,")
+  text = each("MIT or Zlib with Commons Clause", "MIT and Commons Clause")
+  expect convert(Release { package: "p", version: "1", license: text }, known, 100)
+    == :review([Problem { reason: :ambiguous_name, name: "Commons Clause" }])
+}
+
 test "a release with too many options goes to review" {
   expect verdict("MIT or GPL 2", [("a", "Zlib or Apache-2.0")], 3)
     == :review([Problem { reason: :too_many_options }])
