@@ -1,0 +1,46 @@
+import ./samples { alias_csv, license }
+
+const about_moss = `"package":"moss","versions":["2","1"],"text":"BSD"`
+
+fn read_fields(fields: Str) -> Decision? { read("\{{fields}}", 7, aliases.read(alias_csv)) }
+
+test "a decision's meaning is read by the alias table, and its note is ignored" {
+  note = each("", `,"note":"see COPYING"`, `,"note":null`, `,"note":{"by":["Ann"]}`)
+  expect read_fields(about_moss + `,"folder":"compat","means":"expat or Zlib"` + note) == Decision {
+    line: 7,
+    subject: Subject { package: "moss", folder: "compat", text: "BSD" },
+    versions: ["2", "1"],
+    means: :either([:license(license("MIT")), :license(license("Zlib"))]),
+  }
+}
+
+test "a decision with no folder is about the release's own license" {
+  expect read_fields(about_moss + `,"means":"MIT"` + each("", `,"folder":null`))?.subject
+    == Subject { package: "moss", folder: none, text: "BSD" }
+}
+
+test "a line that means null is undecided" {
+  expect read_fields(about_moss + `,"means":null`) is none
+}
+
+test "an invalid line is refused, even if it's undecided" {
+  fields = each(
+    about_moss + `,"foldr":"compat"`,
+    about_moss + `,"text":"GPL"`,
+    about_moss.replace(`["2","1"]`, each(`[]`, `["1","2","1"]`, `[""]`, `[1]`, `"1"`, `null`)),
+    about_moss.replace(`"BSD"`, "null"),
+    about_moss.replace("moss", ""),
+    `"package":"moss","versions":["1"]`,
+  )
+
+  expect read_fields(fields + each(`,"means":"MIT"`, `,"means":null`)) fails json.Error { .. }
+}
+
+test "a missing meaning isn't taken for an undecided one" {
+  expect read_fields(about_moss) fails json.Error { .. }
+}
+
+test "a meaning that can't be read is refused" {
+  means = each("", " ", "BSD", "MIT or Mine", "MIT or", "MIT or Zlib and GPL 2", "Classpath")
+  expect read_fields(about_moss + `,"means":` + json.quote(means)) fails UnreadableMeaning { .. }
+}
