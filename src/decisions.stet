@@ -5,7 +5,7 @@ import ./grammar { says_only }
 import ./names { Declaration }
 import ./parser
 import ./problems { Problem }
-import ./releases { Identifier }
+import ./releases { Declared, Identifier, Release }
 import ./terms { Terms }
 
 type Versions = List<Identifier>
@@ -24,7 +24,18 @@ data Line is Json {
 // What a decision is about, apart from the versions. With no folder, it's a release's own license.
 pub data Subject { package: Text, folder: Text?, text: Text }
 
+pub fn Subject.of(release: Release, declared: Declared) -> Subject {
+  Subject { package: release.package, folder: declared.folder, text: declared.text }
+}
+
 pub data Decision { line: Int, subject: Subject, versions: List<Text>, means: Terms }
+
+pub spec fn Decision.covers(self, release: Release, declared: Declared) -> Bool {
+  @subject.package == release.package
+    and @versions.has(release.version)
+    and @subject.folder == declared.folder
+    and @subject.text == declared.text
+}
 
 pub data UnreadableMeaning { problem: Problem }
 
@@ -51,4 +62,56 @@ fn Line.decision(self, line_number: Int, aliases: Aliases) -> Decision? {
 // another declaration, so other fields are refused.
 pub fn read(line: [u8], line_number: Int, aliases: Aliases) -> Decision? {
   json.decode_strict<Line>(line).decision(line_number, aliases)
+}
+
+pub type Decisions {
+  pub readonly listed: List<Decision> = [],
+
+  // The positions in `listed` for each subject and version.
+  index: Map<Subject, Map<Text, List<Int>>> = Map(),
+}
+  claim every subject: Subject {
+    every version: Text {
+      every at: Int {
+        (@index.get(subject)?.get(version) else []).has(at)
+          == (0 <= at < @listed.size
+            and @listed[at].subject == subject
+            and @listed[at].versions.has(version))
+      }
+    }
+  }
+
+pub fn Decisions.new() -> Decisions { Decisions {} }
+
+pub fn Decisions.add(edit self, take decision: Decision) {
+  claim @listed == old @listed + [old decision]
+
+  edit by_version = @index.get_or_insert(decision.subject, Map())
+  for version in decision.versions { by_version.get_or_insert(version, []).push(@listed.size) }
+  @listed.push(decision)
+}
+
+fn Decisions.positions(self, release: Release, declared: Declared) -> [Int] {
+  claim every at: Int {
+    result.has(at) == (0 <= at < @listed.size and @listed[at].covers(release, declared))
+  }
+
+  if @listed.is_empty() { return [] }  // A run with no decisions needn't build a key.
+  @index.get(Subject.of(release, declared))?.get(release.version) else []
+}
+
+// What a decision says, without its versions, which may be too many to copy for each of them.
+pub data Ruling { line: Int, means: Terms }
+
+// Returns what each decision that covers the declaration says, in the order that they were added.
+pub fn Decisions.rulings(self, release: Release, declared: Declared) -> List<Ruling> {
+  claim every ruling: Ruling {
+    result.has(ruling) == any decision in @listed {
+      decision.covers(release, declared)
+        and ruling == Ruling { line: decision.line, means: decision.means }
+    }
+  }
+
+  @positions(release, declared)
+    .map(at => Ruling { line: @listed[at].line, means: @listed[at].means })
 }

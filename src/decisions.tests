@@ -44,3 +44,28 @@ test "a meaning that can't be read is refused" {
   means = each("", " ", "BSD", "MIT or Mine", "MIT or", "MIT or Zlib and GPL 2", "Classpath")
   expect read_fields(about_moss + `,"means":` + json.quote(means)) fails UnreadableMeaning { .. }
 }
+
+fn about(line: Int, versions: [Text], folder: Text?) -> Decision {
+  subject = Subject { package: "moss", folder, text: "BSD" }
+  Decision { line, subject, versions, means: :license(license("MIT")) }
+}
+
+test "a decision covers only its own package, versions, folder and text, exactly" {
+  var decisions = Decisions()
+  decisions.add(about(1, ["1", "2"], none))
+  decisions.add(about(3, ["2"], "compat"))
+  decisions.add(about(4, ["3", "2"], none))
+
+  (package, version) = (each("moss", "Moss"), each("1", "2", "2.0"))
+  (folder, text) =
+    (each(none, some("compat"), some("compat/"), some("")), each("BSD", "bsd", "BSD "))
+  expected: List<Int> = match (package, version, folder, text) {
+    ("moss", "1", none, "BSD") => [1]
+    ("moss", "2", none, "BSD") => [1, 4]
+    ("moss", "2", some("compat"), "BSD") => [3]
+    else => []
+  }
+
+  rulings = decisions.rulings(Release { package, version }, Declared { folder, text })
+  expect rulings.map(ruling => ruling.line) == expected
+}

@@ -26,7 +26,7 @@ pub fn read(line: [u8]) -> Release { json.decode_strict<Release>(line) }
 
 pub type Verdict = converted(Choice) | review(List<Problem>)
 
-data Declared { folder: Text?, text: Text }
+pub data Declared { folder: Text?, text: Text }
 type Parsed = clear(Terms) | unclear(List<Problem>)
 
 // A user takes the whole release, so an override adds to the release's own declaration, which
