@@ -164,6 +164,29 @@ pub fn choose(terms: Terms, max_options: Int) -> Choice {
   choice
 }
 
+// Whether all the readings offer the same options. If there are several, this fails with
+// TooManyOptions when any of them offers more than `max_options`, whatever their order.
+pub fn all_agree(readings: [Terms], max_options: Int) -> Bool {
+  claim if succeeds and result {
+    every reading in readings {
+      every accepted: Option {
+        satisfies(accepted, reading) == satisfies(accepted, readings[0])
+      }
+    }
+  }
+
+  claim if readings.size <= 1 { succeeds and result }
+
+  if readings.size <= 1 { return true }
+  first = choose(readings[0], max_options)
+  var agree = true
+  for reading in readings[1..] {
+    if choose(reading, max_options) != first { agree = false }
+  }
+
+  agree
+}
+
 // An all-of list can only equal one option, and an any-of list only options that are one license.
 proof fn one_list_has_simple_options(record: Record, options: [Option]) {
   require is_minimal(options), has_no_repeats(options)

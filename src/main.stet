@@ -3,6 +3,7 @@ import cli
 import io
 import system
 import ./aliases { Aliases }
+import ./decisions { Decisions }
 import ./migration { migrate }
 import ./releases { Release }
 import ./report
@@ -80,7 +81,7 @@ fn read_releases(arguments: Arguments) -> List<Release> {
 // Returns the exit code, which is 1 if any release needs review.
 fn run(arguments: Arguments) -> u8 {
   known = read_aliases(arguments)
-  migration = migrate(read_releases(arguments), known, arguments.max_options)
+  migration = migrate(read_releases(arguments), known, Decisions(), arguments.max_options)
   io.save_or_print(arguments.out?.path(), add => report.write(migration, add)) catch e {
     fail Failure.write_failed("couldn't write the report: {e.unquoted()}")
   }

@@ -1,6 +1,7 @@
 // Converts all the releases, and groups those whose terms haven't changed.
 import ./aliases { Aliases }
 import ./choice { Choice }
+import ./decisions { Decisions }
 import ./problems { Problem }
 import ./releases { Release, Verdict, convert }
 
@@ -98,7 +99,12 @@ fn Migration.add_converted(edit self, release: Release, take choice: Choice) {
 }
 
 // Each package's releases are taken to be in order, and other packages may come between them.
-pub fn migrate(releases: [Release], aliases: Aliases, max_options: Int) -> Migration {
+pub fn migrate(
+  releases: [Release],
+  aliases: Aliases,
+  decisions: Decisions,
+  max_options: Int,
+) -> Migration {
   // Each release comes out as many times as it was listed, and nothing else comes out.
   claim every package: Text {
     every version: Text {
@@ -110,7 +116,7 @@ pub fn migrate(releases: [Release], aliases: Aliases, max_options: Int) -> Migra
   // original text. Each listing of a repeated one is in review with its original text.
   claim every release in releases {
     if times_listed(releases, release.package, release.version) == 1 {
-      result.has(release, convert(release, aliases, max_options))
+      result.has(release, convert(release, aliases, decisions, max_options))
     } else {
       result.has(release, :review([Problem { reason: :duplicate_release }]))
     }
@@ -145,7 +151,7 @@ pub fn migrate(releases: [Release], aliases: Aliases, max_options: Int) -> Migra
 
     invariant every done in releases[..at] {
       if times_listed(releases, done.package, done.version) == 1 {
-        migration.has(done, convert(done, aliases, max_options))
+        migration.has(done, convert(done, aliases, decisions, max_options))
       } else {
         migration.has(done, :review([Problem { reason: :duplicate_release }]))
       }
@@ -160,7 +166,7 @@ pub fn migrate(releases: [Release], aliases: Aliases, max_options: Int) -> Migra
 
     // Two records for one release would be a choice that the author didn't give.
     if listings.get((release.package, release.version)) == 1 {
-      migration.add(release, convert(release, aliases, max_options))
+      migration.add(release, convert(release, aliases, decisions, max_options))
     } else {
       migration.add(release, :review([Problem { reason: :duplicate_release }]))
     }

@@ -3,7 +3,7 @@ import ./samples { alias_csv }
 // Each row is a package, a version and a declaration. Returns the groups and then the reviews.
 fn outline(rows: [(Str, Str, Str)]) -> List<Text> {
   listed = rows.map(((package, version, license)) => Release { package, version, license })
-  migration = migrate(listed, aliases.read(alias_csv), 100)
+  migration = migrate(listed, aliases.read(alias_csv), Decisions(), 100)
   groups = migration.groups.map(group => "{group.package} {group.versions.join(",")}")
   groups + migration.reviews.map(review => {
     "{review.release.package} {review.release.version} {review.problems[0].reason.name}"

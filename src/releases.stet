@@ -1,7 +1,8 @@
 // Converts one release, by combining its own declaration with its folders' overrides.
 import json { Json }
 import ./aliases { Aliases }
-import ./choice { Choice, Record, allows, choose }
+import ./choice { Choice, Record, all_agree, allows, choose }
+import ./decisions { Decisions, Ruling }
 import ./grammar { says_only }
 import ./names { Declaration }
 import ./options { Option, covers_one }
@@ -27,7 +28,7 @@ pub fn read(line: [u8]) -> Release { json.decode_strict<Release>(line) }
 pub type Verdict = converted(Choice) | review(List<Problem>)
 
 pub data Declared { folder: Text?, text: Text }
-type Parsed = clear(Terms) | unclear(List<Problem>)
+type Parsed = clear(Terms) | unclear(List<Problem>) | too_large_to_compare
 
 // A user takes the whole release, so an override adds to the release's own declaration, which
 // still covers the files outside that folder.
@@ -52,6 +53,47 @@ fn Declared.parsed(self, aliases: Aliases) -> Parsed {
   }
 
   :clear(terms)
+}
+
+spec fn mean_the_same(first: Terms, second: Terms) -> Bool {
+  every accepted: Option { satisfies(accepted, first) == satisfies(accepted, second) }
+}
+
+// Reads the declaration together with the decisions that cover it.
+fn Declared.settled(self, rulings: [Ruling], aliases: Aliases, max_options: Int) -> Parsed {
+  // A declaration that no decision covers is read as if there were none.
+  claim if rulings.is_empty() { result == @parsed(aliases) }
+
+  // A decision never overrides the author's readable words or another decision.
+  claim if result is :clear(terms) {
+    (if @parsed(aliases) is :clear(own) { terms == own })
+      and every ruling in rulings { mean_the_same(terms, ruling.means) }
+  }
+
+  // A sole decision settles a text that can't be read.
+  claim if rulings is [ruling] and @parsed(aliases) is :unclear(_) {
+    result == :clear(ruling.means)
+  }
+
+  // Once it's covered, the text's own problems are gone.
+  claim if not rulings.is_empty() and result is :unclear(problems) {
+    problems is [problem] and problem.reason is :conflicting_decision
+  }
+
+  own = @parsed(aliases)
+  if rulings.is_empty() { return own }
+  var readings = rulings.map(ruling => ruling.means)
+  if own is :clear(terms) { readings.insert(0, terms) }
+  agree = all_agree(readings, max_options) catch _ { return :too_large_to_compare }
+  if agree { return :clear(readings[0]) }
+  lines = rulings.map(ruling => ruling.line)
+  :unclear([Problem { reason: :conflicting_decision, folder: @folder, lines }])
+}
+
+fn Release.parts(self, aliases: Aliases, decisions: Decisions, max_options: Int) -> List<Parsed> {
+  @declarations().map(declared => {
+    declared.settled(decisions.rulings(self, declared), aliases, max_options)
+  })
 }
 
 spec fn meets_all(accepted: Option, parts: [Parsed]) -> Bool {
@@ -103,9 +145,11 @@ fn decide(parts: [Parsed], max_options: Int) -> Verdict {
     match part {
       :clear(terms) => clear.push(terms)
       :unclear(more) => found.extend(more)
+      :too_large_to_compare => {}
     }
   }
 
+  if parts.has(:too_large_to_compare) { found.push(Problem { reason: :too_many_options }) }
   if clear.size < parts.size { return :review(found) }
   chosen = choose(:all(clear), max_options) catch _ {
     return :review([Problem { reason: :too_many_options }])
@@ -123,27 +167,63 @@ spec fn keeps_within(record: Record, text: Declaration) -> Bool {
   }
 }
 
-pub fn convert(release: Release, aliases: Aliases, max_options: Int) -> Verdict {
+// Whether the declaration is one that can't be read, and that some decision covers.
+spec fn is_decided(
+  release: Release,
+  declared: Declared,
+  aliases: Aliases,
+  decisions: Decisions,
+) -> Bool {
+  declared.parsed(aliases) is :unclear(_)
+    and any decision in decisions.listed { decision.covers(release, declared) }
+}
+
+pub fn convert(
+  release: Release,
+  aliases: Aliases,
+  decisions: Decisions,
+  max_options: Int,
+) -> Verdict {
   // Nobody is offered a choice that the author's own words didn't give, for the release or for any
-  // of its folders.
+  // of its folders, unless those words can't be read and a decision covers them.
   claim if result is :converted(choice) {
-    keeps_within(choice.record, Declaration(release.license else "", aliases))
-      and every _, text in release.folders {
-        keeps_within(choice.record, Declaration(text, aliases))
+    (is_decided(
+      release,
+      Declared { folder: none, text: release.license else "" },
+      aliases,
+      decisions,
+    ) or keeps_within(choice.record, Declaration(release.license else "", aliases)))
+      and every folder, text in release.folders {
+        is_decided(release, Declared { folder, text }, aliases, decisions)
+          or keeps_within(choice.record, Declaration(text, aliases))
       }
   }
 
-  // A release is converted only if each of its declarations is clear, and whatever meets the new
-  // record meets each of them.
+  // Nor a choice that any of the decisions that cover them didn't give.
   claim if result is :converted(choice) {
     every declared in release.declarations() {
-      declared.parsed(aliases) is :clear(terms) and every accepted: Option {
-        if allows(choice.record, accepted) { satisfies(accepted, terms) }
+      every decision in decisions.listed {
+        every accepted: Option {
+          if decision.covers(release, declared) and allows(choice.record, accepted) {
+            satisfies(accepted, decision.means)
+          }
+        }
       }
     }
   }
 
-  spec parts = release.declarations().map(declared => declared.parsed(aliases))
+  // A release is converted only if each of its declarations is clear or decided, and whatever meets
+  // the new record meets each clear one.
+  claim if result is :converted(choice) {
+    every declared in release.declarations() {
+      is_decided(release, declared, aliases, decisions)
+        or (declared.parsed(aliases) is :clear(terms) and every accepted: Option {
+          if allows(choice.record, accepted) { satisfies(accepted, terms) }
+        })
+    }
+  }
+
+  spec parts = release.parts(aliases, decisions, max_options)
 
   // The new record and the lost options together are exactly what the declarations offered, and
   // no option is in both.
@@ -169,5 +249,5 @@ pub fn convert(release: Release, aliases: Aliases, max_options: Int) -> Verdict 
     problems == [Problem { reason: :too_many_options }]
   }
 
-  decide(release.declarations().map(declared => declared.parsed(aliases)), max_options)
+  decide(release.parts(aliases, decisions, max_options), max_options)
 }

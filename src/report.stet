@@ -27,6 +27,7 @@ data ProblemEntry is Json {
   folder: Text?,
   name: Text?,
   candidates: List<Text>?,
+  lines: List<Int>?,
   message: Text,
 }
 
@@ -90,6 +91,7 @@ fn problem_entry(problem: Problem) -> ProblemEntry {
     folder: problem.folder,
     name: problem.name,
     candidates: if problem.candidates.is_empty() { none } else { problem.candidates },
+    lines: if problem.lines.is_empty() { none } else { problem.lines },
     message: problem.reason.message,
   }
 }

@@ -1,4 +1,5 @@
 import ./aliases
+import ./decisions { Decisions }
 import ./releases { Release }
 import ./samples { Phrase, alias_csv }
 
@@ -10,7 +11,10 @@ data Document is Json {
 
 fn written(listed: [Release]) -> Text {
   var output = List<u8>()
-  write(migration.migrate(listed, aliases.read(alias_csv), 100), piece => output.extend(piece))
+  write(
+    migration.migrate(listed, aliases.read(alias_csv), Decisions(), 100),
+    piece => output.extend(piece),
+  )
   output.into_text() else panic("the report is UTF-8")
 }
 
