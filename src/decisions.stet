@@ -39,6 +39,11 @@ pub spec fn Decision.covers(self, release: Release, declared: Declared) -> Bool 
 
 pub data UnreadableMeaning { problem: Problem }
 
+pub fn UnreadableMeaning.message(self) -> Text {
+  culprit = if @problem.name is some(name) { ": {json.quote(name)}" } else { "" }
+  "\"means\": {@problem.reason.message}{culprit}"
+}
+
 fn Line.decision(self, line_number: Int, aliases: Aliases) -> Decision? {
   claim if succeeds { (result is none) == (@means is not some(some(_))) }
   claim if succeeds and result is some(decision) {

@@ -1,6 +1,7 @@
-// license-choices --aliases TABLE [--out REPORT] [RELEASES]
+// license-choices --aliases TABLE [--decisions FILE] [--out REPORT] [RELEASES]
 import cli
 import io
+import json
 import system
 import ./aliases { Aliases }
 import ./decisions { Decisions }
@@ -16,6 +17,7 @@ type OptionLimit = Int where it >= 1, "must be at least 1"
 data Arguments {
   releases: cli.File?,  // the old records, as JSON Lines (default: standard input)
   aliases: cli.File,  // the alias table, as CSV with the columns name,license,exception
+  decisions: cli.File?,  // what reviewers have decided, as JSON Lines
   out: cli.File?,  // where to write the report (default: standard output)
   max_options: OptionLimit = 1000,  // send a release with more options than this to review
 }
@@ -23,6 +25,7 @@ data Arguments {
 Arguments is cli.Cli {
   releases as "RELEASES",
   aliases as "-a --aliases TABLE",
+  decisions as "--decisions FILE",
   out as "-o --out REPORT",
   max_options as "--max-options N"
 }
@@ -56,6 +59,38 @@ fn read_aliases(arguments: Arguments) -> Aliases {
   aliases.read(text) catch e { fail Failure.bad_input("{file}: {e.message}") }
 }
 
+// Passes on each line that isn't blank, with its number, and stops at the first that's bad.
+fn read_json_lines(
+  source: Str,
+  take input: io.Reader,
+  handle: fn([u8], Int) fails json.Error | decisions.UnreadableMeaning,
+) {
+  var line_number = 0
+  input.each_line(line => {
+    line_number += 1
+    if line.trim().is_empty() { return }
+    handle(line, line_number) catch failure {
+      reason = match failure {
+        // The JSON reader sees each line alone, so a line number of its own is always 1.
+        json.Error(invalid) => invalid.public_message().replace("line 1: ", "")
+        decisions.UnreadableMeaning(unreadable) => unreadable.message()
+      }
+
+      fail Failure.bad_input("{source}: line {line_number}: {reason}")
+    }
+  })
+}
+
+fn read_decisions(arguments: Arguments, known: Aliases) -> Decisions {
+  var recorded = Decisions()
+  file = arguments.decisions else return recorded
+  read_json_lines("{file}", open_input(file, arguments.out?.path()), (line, line_number) => {
+    if decisions.read(line, line_number, known) is some(decision) { recorded.add(decision) }
+  })
+
+  recorded
+}
+
 // One bad line stops the run, since it might have been a second listing of any release.
 fn read_releases(arguments: Arguments) -> List<Release> {
   out = arguments.out?.path()
@@ -64,24 +99,16 @@ fn read_releases(arguments: Arguments) -> List<Release> {
     none => ("standard input", open_standard_input(out))
   }
 
-  var listed = List<Release>(), line_number = 0
-  input.each_line(line => {
-    line_number += 1
-    if line.trim().is_empty() { return }
-    listed.push(releases.read(line) catch e {
-      // The JSON reader sees each line alone, so a line number of its own is always 1.
-      reason = e.public_message().replace("line 1: ", "")
-      fail Failure.bad_input("{source}: line {line_number}: {reason}")
-    })
-  })
-
+  var listed = List<Release>()
+  read_json_lines(source, input, (line, _) => listed.push(releases.read(line)))
   listed
 }
 
 // Returns the exit code, which is 1 if any release needs review.
 fn run(arguments: Arguments) -> u8 {
   known = read_aliases(arguments)
-  migration = migrate(read_releases(arguments), known, Decisions(), arguments.max_options)
+  recorded = read_decisions(arguments, known)
+  migration = migrate(read_releases(arguments), known, recorded, arguments.max_options)
   io.save_or_print(arguments.out?.path(), add => report.write(migration, add)) catch e {
     fail Failure.write_failed("couldn't write the report: {e.unquoted()}")
   }

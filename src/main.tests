@@ -9,11 +9,15 @@ const example_summary = "license-choices: converted 4 releases into 3 records (1
 
 const clear_release = `{"package":"p","version":"1","license":"MIT or Zlib"}`
 
+const decision =
+  `{"package":"moss","versions":["0.3"],"folder":"compat","text":"BSD","means":"MIT"}`
+
 fn with_tool(scene: fn()) {
   files: List<(Str, [u8])> = [
     ("table", example_aliases.bytes),
     ("old", example_releases.bytes),
     ("clear", clear_release.bytes),
+    ("decided", decision.bytes),
     ("report", "earlier".bytes),
   ]
 
@@ -67,6 +71,42 @@ test "bad input is named, and leaves the earlier report alone" with scenarios {
   })
 }
 
+test "a decision gets a release out of review" with scenarios {
+  with_tool(() => {
+    result = run_command("-a table old --decisions decided")
+    expect result.exit_code == 0
+    expect result.stdout.contains(`"versions":["0.3"],"all_of":["GPL-2.0-or-later","MIT"]}`)
+  })
+}
+
+fn check_bad_decision(line: Str, reason: Str) {
+  write_file("decided", "{decision}\n \n{line}\n{decision}")
+  expect run_command("-a table old --decisions decided -o report")
+    == refused("decided: line 3: {reason}")
+  expect read_file("report") == "earlier"
+}
+
+test "a bad decision is named by its line, and nothing is written" with scenarios {
+  with_tool(() => {
+    check_bad_decision(decision.replace(`"0.3"`, ""), `"versions": can't be empty`)
+    check_bad_decision(decision.replace(`"0.3"`, `"1","1"`), `"versions": can't repeat a version`)
+    check_bad_decision(decision.replace(`,"means":"MIT"`, ""), `"means": is needed`)
+    check_bad_decision(decision.replace("MIT", ""), `"means": no license is declared`)
+    check_bad_decision(
+      decision.replace("MIT", "MIT or BSD").replace("moss", "gone"),
+      `"means": the alias table doesn't give this name one meaning: "BSD"`,
+    )
+
+    check_bad_decision(
+      decision.replace("folder", "foldr"),
+      `"foldr": foldr isn't allowed here. Did you mean folder?`,
+    )
+
+    expect run_command("-a table old --decisions nowhere")
+      == refused("nowhere: no such file or folder")
+  })
+}
+
 test "a second alias table is refused, and doesn't replace the first" with scenarios {
   with_tool(() => {
     write_file("more", "name,license,exception\nBSD,0BSD,")
@@ -79,7 +119,10 @@ test "an input is never overwritten" with scenarios {
   with_tool(() => {
     expect run_command("-a table old -o ./old") == refused("--out would overwrite an input")
     expect run_command("-a table old -o table") == refused("--out would overwrite an input")
+    expect run_command("-a table old --decisions decided -o ./decided")
+      == refused("--out would overwrite an input")
     expect read_file("old") == example_releases and read_file("table") == example_aliases
+    expect read_file("decided") == decision
   })
 }
 
@@ -101,6 +144,17 @@ test "damaged input never crashes the program" (is_table: Bool, position: u16, n
   with_tool(() => {
     write_file(if is_table { "table" } else { "old" }, damaged)
     result = run_command("-a table old")
+    expect result.exit_code <= 2 and result.stdout.is_empty() == (result.exit_code == 2)
+  })
+}
+
+test "a damaged decision never crashes the program" (position: u8, new_byte: u8?) with scenarios {
+  var damaged = copy decision.bytes
+  at = Int(position) % damaged.size
+  if new_byte is some(byte) { damaged[at] = byte } else { damaged.truncate(at) }
+  with_tool(() => {
+    write_file("decided", damaged)
+    result = run_command("-a table old --decisions decided")
     expect result.exit_code <= 2 and result.stdout.is_empty() == (result.exit_code == 2)
   })
 }
