@@ -109,7 +109,10 @@ fn run(arguments: Arguments) -> u8 {
   known = read_aliases(arguments)
   recorded = read_decisions(arguments, known)
   migration = migrate(read_releases(arguments), known, recorded, arguments.max_options)
-  io.save_or_print(arguments.out?.path(), add => report.write(migration, add)) catch e {
+  io.save_or_print(
+    arguments.out?.path(),
+    add => report.write(migration, arguments.decisions is not none, add),
+  ) catch e {
     fail Failure.write_failed("couldn't write the report: {e.unquoted()}")
   }
 

@@ -76,6 +76,9 @@ test "a decision gets a release out of review" with scenarios {
     result = run_command("-a table old --decisions decided")
     expect result.exit_code == 0
     expect result.stdout.contains(`"versions":["0.3"],"all_of":["GPL-2.0-or-later","MIT"]}`)
+    expect result.stdout.contains(
+      `{"package":"moss","version":"0.3","folder":"compat","text":"BSD","lines":[1]}`
+    )
   })
 }
 

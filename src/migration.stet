@@ -3,7 +3,7 @@ import ./aliases { Aliases }
 import ./choice { Choice }
 import ./decisions { Decisions }
 import ./problems { Problem }
-import ./releases { Release, Verdict, convert }
+import ./releases { Decided, Release, Verdict, convert }
 
 // Successive releases of one package that offer the same options.
 pub data Group { package: Text, versions: List<Text>, choice: Choice }
@@ -13,6 +13,7 @@ pub data Review { release: Release, problems: List<Problem> }
 pub type Migration {
   pub readonly groups: List<Group> = [],
   pub readonly reviews: List<Review> = [],
+  pub readonly decided: List<Decided> = [],  // in the releases that were converted
 
   // The position in `groups` of each package's latest release, unless that went to review.
   latest: Map<Text, Int> = Map(),
@@ -129,6 +130,14 @@ pub fn migrate(
     }
   }
 
+  // A release is never converted by way of a decision without that being listed.
+  claim every release in releases {
+    if times_listed(releases, release.package, release.version) == 1
+        and convert(release, aliases, decisions, max_options) is :converted(_) {
+      every entry in release.decided(aliases, decisions) { result.decided.has(entry) }
+    }
+  }
+
   var listings = Map<(Text, Text), Int>()
   for at, release in releases {
     invariant every package: Text {
@@ -164,9 +173,21 @@ pub fn migrate(
       }
     }
 
+    invariant every done in releases[..at] {
+      if times_listed(releases, done.package, done.version) == 1
+          and convert(done, aliases, decisions, max_options) is :converted(_) {
+        every entry in done.decided(aliases, decisions) { migration.decided.has(entry) }
+      }
+    }
+
     // Two records for one release would be a choice that the author didn't give.
     if listings.get((release.package, release.version)) == 1 {
-      migration.add(release, convert(release, aliases, decisions, max_options))
+      verdict = convert(release, aliases, decisions, max_options)
+      if verdict is :converted(_) {
+        migration.decided.append(release.decided(aliases, decisions))
+      }
+
+      migration.add(release, verdict)
     } else {
       migration.add(release, :review([Problem { reason: :duplicate_release }]))
     }

@@ -1,4 +1,5 @@
-import ./samples { alias_csv }
+import ./decisions { Decision, Subject }
+import ./samples { alias_csv, license }
 
 // Each row is a package, a version and a declaration. Returns the groups and then the reviews.
 fn outline(rows: [(Str, Str, Str)]) -> List<Text> {
@@ -40,6 +41,29 @@ test "no group spans a release that is in review" {
 test "each listing of a repeated release goes to review" {
   expect outline([("a", "1", "MIT"), ("a", "2", "MIT"), ("a", "1", each("MIT", "GPL 2"))])
     == ["a 2", "a 1 duplicate_release", "a 1 duplicate_release"]
+}
+
+test "only the unreadable declarations of converted releases are listed as decided" {
+  var recorded = Decisions()
+  subjects: List<(Text?, Text)> = [("z", "BSD"), (none, "BSD"), (none, "Expat"), ("z", "BSD")]
+  for at, (folder, text) in subjects {
+    subject = Subject { package: "p", folder, text }
+    versions: List<Text> = ["1", "2", "3", "4"]
+    recorded.add(Decision { line: at + 1, subject, versions, means: :license(license("MIT")) })
+  }
+
+  listed = [
+    Release { package: "p", version: "4", license: "BSD", folders: Map.of_pairs([("z", "BSD")]) },
+    Release { package: "p", version: "3", license: "BSD", folders: Map.of_pairs([("z", "Mine")]) },
+    Release { package: "p", version: "2", license: "Expat" },
+    Release { package: "p", version: "1", license: "BSD" },
+    Release { package: "p", version: "1", license: "BSD" },
+  ]
+
+  expect migrate(listed, aliases.read(alias_csv), recorded, 100).decided == [
+    Decided { package: "p", version: "4", folder: none, text: "BSD", lines: [2] },
+    Decided { package: "p", version: "4", folder: "z", text: "BSD", lines: [1, 4] },
+  ]
 }
 
 type Package = a | b

@@ -251,3 +251,33 @@ pub fn convert(
 
   decide(release.parts(aliases, decisions, max_options), max_options)
 }
+
+// A declaration that can't be read, with the lines of the decisions that cover it.
+pub data Decided { package: Text, version: Text, folder: Text?, text: Text, lines: List<Int> }
+pub Decided is Json
+
+pub fn Release.decided(self, aliases: Aliases, decisions: Decisions) -> List<Decided> {
+  claim every declared in @declarations() {
+    if is_decided(self, declared, aliases, decisions) {
+      any entry in result {
+        entry.package == @package
+          and entry.version == @version
+          and entry.folder == declared.folder
+          and entry.text == declared.text
+      }
+    }
+  }
+
+  if decisions.listed.is_empty() { return [] }
+  @declarations().filter_map(declared => {
+    lines = decisions.rulings(self, declared).map(ruling => ruling.line)
+    if lines.is_empty() or declared.parsed(aliases) is :clear(_) { return none }
+    Decided {
+      package: @package,
+      version: @version,
+      folder: declared.folder,
+      text: declared.text,
+      lines,
+    }
+  })
+}

@@ -108,7 +108,7 @@ fn write_array<T, E>(items: [T], encode: fn(T) -> Text, add: fn([u8]) fails E) {
 
 fn has_loss(group: Group) -> Bool { not group.choice.lost.is_empty() }
 
-pub fn write<E>(migration: Migration, add: fn([u8]) fails E) {
+pub fn write<E>(migration: Migration, has_decisions: Bool, add: fn([u8]) fails E) {
   lossy = migration.groups.filter(has_loss)
   add("\{\n  \"records\": ")
   write_array(migration.groups, group => json.encode(record_entry(group)), add)
@@ -116,6 +116,11 @@ pub fn write<E>(migration: Migration, add: fn([u8]) fails E) {
   write_array(lossy, group => json.encode(lost_entry(group)), add)
   add(",\n  \"review\": ")
   write_array(migration.reviews, review => json.encode(review_entry(review)), add)
+  if has_decisions {
+    add(",\n  \"decided\": ")
+    write_array(migration.decided, entry => json.encode(entry), add)
+  }
+
   add("\n}\n")
 }
 
