@@ -120,3 +120,25 @@ pub fn Decisions.rulings(self, release: Release, declared: Declared) -> List<Rul
   @positions(release, declared)
     .map(at => Ruling { line: @listed[at].line, means: @listed[at].means })
 }
+
+// The versions in which the decision on this line covers nothing.
+pub data Unused { line: Int, versions: List<Text> }
+pub Unused is Json
+
+// A decision is in use even where the release that it covers stays in review.
+pub fn Decisions.unused(self, releases: [Release]) -> List<Unused> {
+  var used = Set<(Int, Text)>()
+  for release in releases {
+    for declared in release.declarations() {
+      for at in @positions(release, declared) { used.add((at, release.version)) }
+    }
+  }
+
+  var unused = List<Unused>()
+  for at, decision in @listed {
+    versions = decision.versions.filter(version => not used.has((at, version)))
+    if not versions.is_empty() { unused.push(Unused { line: decision.line, versions }) }
+  }
+
+  unused
+}

@@ -69,3 +69,19 @@ test "a decision covers only its own package, versions, folder and text, exactly
   rulings = decisions.rulings(Release { package, version }, Declared { folder, text })
   expect rulings.map(ruling => ruling.line) == expected
 }
+
+test "a decision is unused in just the versions where it covers nothing" {
+  var decisions = Decisions()
+  decisions.add(about(1, ["9", "1", "2"], none))
+  decisions.add(about(2, ["2"], "compat"))
+  decisions.add(about(4, ["1", "2"], "compat"))
+
+  listed = [
+    Release { package: "moss", version: "1", license: "BSD" },
+    Release { package: "moss", version: "2", folders: Map.of_pairs([("compat", "BSD")]) },
+    Release { package: "reed", version: "9", license: "BSD" },
+  ]
+
+  expect decisions.unused(listed)
+    == [Unused { line: 1, versions: ["9", "2"] }, Unused { line: 4, versions: ["1"] }]
+}

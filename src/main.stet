@@ -108,11 +108,10 @@ fn read_releases(arguments: Arguments) -> List<Release> {
 fn run(arguments: Arguments) -> u8 {
   known = read_aliases(arguments)
   recorded = read_decisions(arguments, known)
-  migration = migrate(read_releases(arguments), known, recorded, arguments.max_options)
-  io.save_or_print(
-    arguments.out?.path(),
-    add => report.write(migration, arguments.decisions is not none, add),
-  ) catch e {
+  listed = read_releases(arguments)
+  migration = migrate(listed, known, recorded, arguments.max_options)
+  unused = arguments.decisions.map(_ => recorded.unused(listed))
+  io.save_or_print(arguments.out?.path(), add => report.write(migration, unused, add)) catch e {
     fail Failure.write_failed("couldn't write the report: {e.unquoted()}")
   }
 

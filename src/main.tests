@@ -82,6 +82,24 @@ test "a decision gets a release out of review" with scenarios {
   })
 }
 
+test "an unused decision is listed, and doesn't affect the exit code" with scenarios {
+  with_tool(() => {
+    result = run_command("-a table clear --decisions decided")
+    expect result.exit_code == 0
+    expect result.stdout.ends_with(
+      `"unused": [` + "\n    " + `{"line":1,"versions":["0.3"]}` + "\n  ]\n}\n"
+    )
+  })
+}
+
+test "an empty decisions file only adds two empty lists" with scenarios {
+  with_tool(() => {
+    write_file("decided", each("", "\n", decision.replace(`"MIT"`, "null")))
+    expect run_command("-a table old --decisions decided").stdout
+      == example_report.replace("\n}", ",\n  \"decided\": [],\n  \"unused\": []\n}")
+  })
+}
+
 fn check_bad_decision(line: Str, reason: Str) {
   write_file("decided", "{decision}\n \n{line}\n{decision}")
   expect run_command("-a table old --decisions decided -o report")

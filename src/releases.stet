@@ -32,7 +32,7 @@ type Parsed = clear(Terms) | unclear(List<Problem>) | too_large_to_compare
 
 // A user takes the whole release, so an override adds to the release's own declaration, which
 // still covers the files outside that folder.
-fn Release.declarations(self) -> List<Declared> {
+pub fn Release.declarations(self) -> List<Declared> {
   claim result.has(Declared { folder: none, text: @license else "" })
   claim every folder, text in @folders { result.has(Declared { folder, text }) }
   claim every declared in result {

@@ -1,5 +1,6 @@
 // Writes the result as one JSON document, with an entry on each line so that it diffs well.
 import json { Json }
+import ./decisions { Unused }
 import ./migration { Group, Migration, Review }
 import ./problems { Problem }
 import ./terms { License }
@@ -108,7 +109,8 @@ fn write_array<T, E>(items: [T], encode: fn(T) -> Text, add: fn([u8]) fails E) {
 
 fn has_loss(group: Group) -> Bool { not group.choice.lost.is_empty() }
 
-pub fn write<E>(migration: Migration, has_decisions: Bool, add: fn([u8]) fails E) {
+// `unused` is none if no decisions file was given, and then both lists on decisions are left out.
+pub fn write<E>(migration: Migration, unused: List<Unused>?, add: fn([u8]) fails E) {
   lossy = migration.groups.filter(has_loss)
   add("\{\n  \"records\": ")
   write_array(migration.groups, group => json.encode(record_entry(group)), add)
@@ -116,9 +118,11 @@ pub fn write<E>(migration: Migration, has_decisions: Bool, add: fn([u8]) fails E
   write_array(lossy, group => json.encode(lost_entry(group)), add)
   add(",\n  \"review\": ")
   write_array(migration.reviews, review => json.encode(review_entry(review)), add)
-  if has_decisions {
+  if unused is some(entries) {
     add(",\n  \"decided\": ")
     write_array(migration.decided, entry => json.encode(entry), add)
+    add(",\n  \"unused\": ")
+    write_array(entries, entry => json.encode(entry), add)
   }
 
   add("\n}\n")

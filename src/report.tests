@@ -13,7 +13,7 @@ fn written(listed: [Release]) -> Text {
   var output = List<u8>()
   write(
     migration.migrate(listed, aliases.read(alias_csv), Decisions(), 100),
-    false,
+    none,
     piece => output.extend(piece),
   )
   output.into_text() else panic("the report is UTF-8")
