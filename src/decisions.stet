@@ -69,6 +69,16 @@ pub fn read(line: [u8], line_number: Int, aliases: Aliases) -> Decision? {
   json.decode_strict<Line>(line).decision(line_number, aliases)
 }
 
+pub fn undecided_line(subject: Subject, versions: [Text]) -> Text {
+  json.encode(Line {
+    package: subject.package,
+    versions: versions.map(version => version),
+    folder: subject.folder,
+    text: subject.text,
+    means: some(none),
+  })
+}
+
 pub type Decisions {
   pub readonly listed: List<Decision> = [],
 

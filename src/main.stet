@@ -1,4 +1,4 @@
-// license-choices --aliases TABLE [--decisions FILE] [--out REPORT] [RELEASES]
+// license-choices --aliases TABLE [--decisions FILE] [--worksheet] [--out REPORT] [RELEASES]
 import cli
 import io
 import json
@@ -8,6 +8,7 @@ import ./decisions { Decisions }
 import ./migration { migrate }
 import ./releases { Release }
 import ./report
+import ./worksheet
 
 const overwrites_input = "--out would overwrite an input"
 
@@ -18,6 +19,7 @@ data Arguments {
   releases: cli.File?,  // the old records, as JSON Lines (default: standard input)
   aliases: cli.File,  // the alias table, as CSV with the columns name,license,exception
   decisions: cli.File?,  // what reviewers have decided, as JSON Lines
+  worksheet: Bool,  // write what's left to decide, in place of the report
   out: cli.File?,  // where to write the report (default: standard output)
   max_options: OptionLimit = 1000,  // send a release with more options than this to review
 }
@@ -26,6 +28,7 @@ Arguments is cli.Cli {
   releases as "RELEASES",
   aliases as "-a --aliases TABLE",
   decisions as "--decisions FILE",
+  worksheet as "--worksheet",
   out as "-o --out REPORT",
   max_options as "--max-options N"
 }
@@ -110,8 +113,13 @@ fn run(arguments: Arguments) -> u8 {
   recorded = read_decisions(arguments, known)
   listed = read_releases(arguments)
   migration = migrate(listed, known, recorded, arguments.max_options)
-  unused = arguments.decisions.map(_ => recorded.unused(listed))
-  io.save_or_print(arguments.out?.path(), add => report.write(migration, unused, add)) catch e {
+  io.save_or_print(arguments.out?.path(), add => {
+    if arguments.worksheet {
+      worksheet.write(worksheet.questions(migration.reviews, known, recorded), add)
+    } else {
+      report.write(migration, arguments.decisions.map(_ => recorded.unused(listed)), add)
+    }
+  }) catch e {
     fail Failure.write_failed("couldn't write the report: {e.unquoted()}")
   }
 

@@ -100,6 +100,19 @@ test "an empty decisions file only adds two empty lists" with scenarios {
   })
 }
 
+test "the worksheet takes the report's place, with the same summary and exit code" with scenarios {
+  with_tool(() => {
+    sheet = decision.replace(`"MIT"`, "null") + "\n"
+    printed = CommandResult { exit_code: 1, stdout: sheet, stderr: example_summary }
+    expect run_command("-a table old --worksheet") == printed
+    expect run_command("-a table old --worksheet -o report")
+      == CommandResult { ..printed, stdout: "" }
+    expect read_file("report") == sheet
+    expect run_command("-a table old --worksheet --decisions decided -o report").exit_code == 0
+    expect read_file("report") == ""
+  })
+}
+
 fn check_bad_decision(line: Str, reason: Str) {
   write_file("decided", "{decision}\n \n{line}\n{decision}")
   expect run_command("-a table old --decisions decided -o report")

@@ -28,7 +28,7 @@ pub fn read(line: [u8]) -> Release { json.decode_strict<Release>(line) }
 pub type Verdict = converted(Choice) | review(List<Problem>)
 
 pub data Declared { folder: Text?, text: Text }
-type Parsed = clear(Terms) | unclear(List<Problem>) | too_large_to_compare
+pub type Parsed = clear(Terms) | unclear(List<Problem>) | too_large_to_compare
 
 // A user takes the whole release, so an override adds to the release's own declaration, which
 // still covers the files outside that folder.
@@ -44,7 +44,7 @@ pub fn Release.declarations(self) -> List<Declared> {
   [Declared { folder: none, text: @license else "" }] + overrides
 }
 
-fn Declared.parsed(self, aliases: Aliases) -> Parsed {
+pub fn Declared.parsed(self, aliases: Aliases) -> Parsed {
   claim if result is :clear(terms) { says_only(Declaration(@text, aliases), terms) }
   claim if parser.parse(@text, aliases) returns terms { result == :clear(terms) }
 
