@@ -193,6 +193,254 @@ test "a damaged decision never crashes the program" (position: u8, new_byte: u8?
   })
 }
 
+// The cases that came with the ticket on decisions.
+
+const reviewers_table = """
+  name,license,exception
+  Expat,MIT,
+  Apache 2,Apache-2.0,
+  zlib License,Zlib,
+  GPL 2,GPL-2.0-only,
+  Classpath exception,,Classpath-exception-2.0
+  BSD,BSD-2-Clause,
+  BSD,BSD-3-Clause,
+  """
+
+fn as_lines(lines: [Str]) -> Text { lines.map(line => "{line}\n").join("") }
+
+fn check_case(
+  options: Str,
+  decided: [Str] = [],
+  input: [Str] = [],
+  exit_code: Int = 0,
+  output: [Str] = [],
+  error_has: Str = "",
+) {
+  with_tool(() => {
+    write_file("table", reviewers_table)
+    write_file("decided", as_lines(decided))
+    result = run_command("--aliases table {options}", input: as_lines(input))
+    expect result.stdout == as_lines(output)
+    expect result.exit_code == exit_code and result.stderr.contains(error_has)
+  })
+}
+
+test "one name is settled differently in two packages" with scenarios {
+  check_case(
+    "--decisions decided",
+    decided: [
+      `{"package":"moss","versions":["1","2"],"text":"BSD","means":"BSD-3-Clause","note":"see COPYING"}`,
+      `{"package":"reed","versions":["1"],"text":"BSD","means":"bsd-2-clause"}`,
+    ],
+    input: [
+      `{"package":"moss","version":"1","license":"BSD"}`,
+      `{"package":"moss","version":"2","license":"BSD"}`,
+      `{"package":"moss","version":"3","license":"BSD-3-Clause"}`,
+      `{"package":"reed","version":"1","license":"BSD"}`,
+    ],
+    exit_code: 0,
+    output: [
+      `{`,
+      `  "records": [`,
+      `    {"package":"moss","versions":["1","2","3"],"all_of":["BSD-3-Clause"]},`,
+      `    {"package":"reed","versions":["1"],"all_of":["BSD-2-Clause"]}`,
+      `  ],`,
+      `  "lost": [],`,
+      `  "review": [],`,
+      `  "decided": [`,
+      `    {"package":"moss","version":"1","text":"BSD","lines":[1]},`,
+      `    {"package":"moss","version":"2","text":"BSD","lines":[1]},`,
+      `    {"package":"reed","version":"1","text":"BSD","lines":[2]}`,
+      `  ],`,
+      `  "unused": []`,
+      `}`,
+    ],
+  )
+}
+
+test "a folder, an unreadable phrase and a missing license are settled" with scenarios {
+  check_case(
+    "--decisions decided",
+    decided: [
+      `{"package":"fern","versions":["1"],"folder":"vendor","text":"GPL + CE","means":"GPL 2 with Classpath exception"}`,
+      "",
+      `{"package":"fern","versions":["1"],"text":"MIT/Apache 2","means":"Expat or Apache 2"}`,
+      `{"package":"bare","versions":["1"],"text":"","means":"MIT or Zlib"}`,
+    ],
+    input: [
+      `{"package":"fern","version":"1","license":"MIT/Apache 2","folders":{"vendor":"GPL + CE"}}`,
+      `{"package":"bare","version":"1"}`,
+    ],
+    exit_code: 0,
+    output: [
+      `{`,
+      `  "records": [`,
+      `    {"package":"fern","versions":["1"],"all_of":["Apache-2.0","GPL-2.0-only WITH Classpath-exception-2.0"]},`,
+      `    {"package":"bare","versions":["1"],"any_of":["MIT","Zlib"]}`,
+      `  ],`,
+      `  "lost": [`,
+      `    {"package":"fern","versions":["1"],"options":[["GPL-2.0-only WITH Classpath-exception-2.0","MIT"]]}`,
+      `  ],`,
+      `  "review": [],`,
+      `  "decided": [`,
+      `    {"package":"fern","version":"1","text":"MIT/Apache 2","lines":[3]},`,
+      `    {"package":"fern","version":"1","folder":"vendor","text":"GPL + CE","lines":[1]},`,
+      `    {"package":"bare","version":"1","text":"","lines":[4]}`,
+      `  ],`,
+      `  "unused": []`,
+      `}`,
+    ],
+  )
+}
+
+test "what a decision doesn't cover stays in review" with scenarios {
+  check_case(
+    "--decisions decided",
+    decided: [
+      `{"package":"moss","versions":["9","1","2"],"text":"BSD","means":"BSD-3-Clause"}`,
+      `{"package":"moss","versions":["3"],"text":"bsd","means":"BSD-3-Clause"}`,
+      `{"package":"moss","versions":["1","8"],"folder":"compat","text":"BSD","means":null}`,
+      `{"package":"twin","versions":["1"],"text":"BSD","means":"BSD-2-Clause"}`,
+    ],
+    input: [
+      `{"package":"moss","version":"1","license":"BSD","folders":{"compat":"BSD"}}`,
+      `{"package":"moss","version":"2","license":"BSD or Mine"}`,
+      `{"package":"moss","version":"3","license":"BSD"}`,
+      `{"package":"twin","version":"1","license":"BSD"}`,
+      `{"package":"twin","version":"1","license":"BSD"}`,
+    ],
+    exit_code: 1,
+    output: [
+      `{`,
+      `  "records": [],`,
+      `  "lost": [],`,
+      `  "review": [`,
+      `    {"package":"moss","version":"1","license":"BSD","folders":{"compat":"BSD"},"problems":[{"reason":"ambiguous_name","folder":"compat","name":"BSD","candidates":["BSD-2-Clause","BSD-3-Clause"],"message":"the alias table doesn't give this name one meaning"}]},`,
+      `    {"package":"moss","version":"2","license":"BSD or Mine","problems":[{"reason":"ambiguous_name","name":"BSD","candidates":["BSD-2-Clause","BSD-3-Clause"],"message":"the alias table doesn't give this name one meaning"},{"reason":"unknown_name","name":"Mine","message":"the alias table doesn't have this name"}]},`,
+      `    {"package":"moss","version":"3","license":"BSD","problems":[{"reason":"ambiguous_name","name":"BSD","candidates":["BSD-2-Clause","BSD-3-Clause"],"message":"the alias table doesn't give this name one meaning"}]},`,
+      `    {"package":"twin","version":"1","license":"BSD","problems":[{"reason":"duplicate_release","message":"this package and version are listed more than once"}]},`,
+      `    {"package":"twin","version":"1","license":"BSD","problems":[{"reason":"duplicate_release","message":"this package and version are listed more than once"}]}`,
+      `  ],`,
+      `  "decided": [],`,
+      `  "unused": [`,
+      `    {"line":1,"versions":["9","2"]},`,
+      `    {"line":2,"versions":["3"]}`,
+      `  ]`,
+      `}`,
+    ],
+  )
+}
+
+test "decisions have to agree with each other and with the author" with scenarios {
+  check_case(
+    "--decisions decided",
+    decided: [
+      `{"package":"moss","versions":["1","2"],"folder":"compat","text":"BSD","means":"BSD-3-Clause"}`,
+      `{"package":"moss","versions":["2"],"folder":"compat","text":"BSD","means":"BSD-2-Clause"}`,
+      `{"package":"fern","versions":["1"],"text":"GPL 2","means":"GPL 2 or MIT"}`,
+      `{"package":"fern","versions":["2"],"text":"Expat","means":"MIT"}`,
+      `{"package":"reed","versions":["1"],"text":"MIT/Zlib","means":"MIT or Zlib"}`,
+      `{"package":"reed","versions":["1"],"text":"MIT/Zlib","means":"zlib License or Expat or (MIT and GPL 2)"}`,
+    ],
+    input: [
+      `{"package":"moss","version":"1","license":"MIT","folders":{"compat":"BSD"}}`,
+      `{"package":"moss","version":"2","license":"MIT","folders":{"compat":"BSD"}}`,
+      `{"package":"fern","version":"1","license":"GPL 2"}`,
+      `{"package":"fern","version":"2","license":"Expat"}`,
+      `{"package":"reed","version":"1","license":"MIT/Zlib"}`,
+    ],
+    exit_code: 1,
+    output: [
+      `{`,
+      `  "records": [`,
+      `    {"package":"moss","versions":["1"],"all_of":["BSD-3-Clause","MIT"]},`,
+      `    {"package":"fern","versions":["2"],"all_of":["MIT"]},`,
+      `    {"package":"reed","versions":["1"],"any_of":["MIT","Zlib"]}`,
+      `  ],`,
+      `  "lost": [],`,
+      `  "review": [`,
+      `    {"package":"moss","version":"2","license":"MIT","folders":{"compat":"BSD"},"problems":[{"reason":"conflicting_decision","folder":"compat","lines":[1,2],"message":"the decisions disagree with each other or with the author"}]},`,
+      `    {"package":"fern","version":"1","license":"GPL 2","problems":[{"reason":"conflicting_decision","lines":[3],"message":"the decisions disagree with each other or with the author"}]}`,
+      `  ],`,
+      `  "decided": [`,
+      `    {"package":"moss","version":"1","folder":"compat","text":"BSD","lines":[1]},`,
+      `    {"package":"reed","version":"1","text":"MIT/Zlib","lines":[5,6]}`,
+      `  ],`,
+      `  "unused": []`,
+      `}`,
+    ],
+  )
+}
+
+test "the worksheet is in order, and leaves out repeated releases" with scenarios {
+  check_case(
+    "--worksheet",
+    input: [
+      `{"package":"reed","version":"1","license":"MIT or Zlib and GPL 2","folders":{"docs":"Mine"}}`,
+      `{"package":"moss","version":"2","license":"MIT","folders":{"compat":"BSD"}}`,
+      `{"package":"bare","version":"1"}`,
+      `{"package":"moss","version":"1","license":"BSD","folders":{"compat":"BSD"}}`,
+      `{"package":"twin","version":"1","license":"BSD"}`,
+      `{"package":"twin","version":"1","license":"MIT"}`,
+      `{"package":"fern","version":"1","license":"MIT"}`,
+    ],
+    exit_code: 1,
+    output: [
+      `{"package":"moss","versions":["2","1"],"folder":"compat","text":"BSD","means":null}`,
+      `{"package":"reed","versions":["1"],"text":"MIT or Zlib and GPL 2","means":null}`,
+      `{"package":"reed","versions":["1"],"folder":"docs","text":"Mine","means":null}`,
+      `{"package":"bare","versions":["1"],"text":"","means":null}`,
+      `{"package":"moss","versions":["1"],"text":"BSD","means":null}`,
+    ],
+  )
+}
+
+test "the worksheet leaves out conflicts, but not undecided lines" with scenarios {
+  check_case(
+    "--decisions decided --worksheet",
+    decided: [
+      `{"package":"moss","versions":["1","2"],"text":"BSD","means":"BSD-3-Clause"}`,
+      `{"package":"moss","versions":["2"],"text":"BSD","means":"BSD-2-Clause"}`,
+      `{"package":"moss","versions":["3"],"text":"BSD","means":null}`,
+    ],
+    input: [
+      `{"package":"moss","version":"1","license":"BSD"}`,
+      `{"package":"moss","version":"2","license":"BSD"}`,
+      `{"package":"moss","version":"3","license":"BSD"}`,
+      `{"package":"moss","version":"4","license":"BSD"}`,
+    ],
+    exit_code: 1,
+    output: [`{"package":"moss","versions":["3","4"],"text":"BSD","means":null}`],
+  )
+}
+
+test "an unreadable meaning is refused even where it covers nothing" with scenarios {
+  check_case(
+    "--decisions decided",
+    decided: [
+      `{"package":"moss","versions":["1"],"text":"BSD","means":"BSD-3-Clause"}`,
+      "",
+      `{"package":"gone","versions":["1"],"text":"Mine","means":"MIT or BSD"}`,
+    ],
+    input: [`{"package":"moss","version":"1","license":"BSD"}`],
+    exit_code: 2,
+    error_has: "line 3",
+  )
+}
+
+test "a misspelled field is refused" with scenarios {
+  check_case(
+    "--decisions decided",
+    decided: [
+      `{"package":"moss","versions":["1"],"text":"BSD","means":null}`,
+      `{"package":"moss","versions":["1"],"text":"BSD","means":"MIT","foldr":"compat"}`,
+    ],
+    input: [`{"package":"moss","version":"1","license":"BSD"}`],
+    exit_code: 2,
+    error_has: "line 2",
+  )
+}
+
 // A model of the whole command, which covers the reading and writing that the claims don't.
 
 type Package = a | b
