@@ -180,8 +180,16 @@ pub fn all_agree(readings: [Terms], max_options: Int) -> Bool {
   if readings.size <= 1 { return true }
   first = choose(readings[0], max_options)
   var agree = true
-  for reading in readings[1..] {
-    if choose(reading, max_options) != first { agree = false }
+  for at in 1..readings.size {
+    invariant if agree {
+      every done in readings[..at] {
+        every accepted: Option {
+          satisfies(accepted, done) == satisfies(accepted, readings[0])
+        }
+      }
+    }
+
+    if choose(readings[at], max_options) != first { agree = false }
   }
 
   agree

@@ -102,7 +102,19 @@ pub fn Decisions.add(edit self, take decision: Decision) {
   claim @listed == old @listed + [old decision]
 
   edit by_version = @index.get_or_insert(decision.subject, Map())
-  for version in decision.versions { by_version.get_or_insert(version, []).push(@listed.size) }
+  spec before = by_version
+  for done, version in decision.versions {
+    invariant every other: Text {
+      every at: Int {
+        (by_version.get(other) else []).has(at)
+          == ((before.get(other) else []).has(at)
+            or (at == @listed.size and decision.versions[..done].has(other)))
+      }
+    }
+
+    by_version.get_or_insert(version, []).push(@listed.size)
+  }
+
   @listed.push(decision)
 }
 
