@@ -91,6 +91,12 @@ fn Declared.settled(self, rulings: [Ruling], aliases: Aliases, max_options: Int)
 }
 
 fn Release.parts(self, aliases: Aliases, decisions: Decisions, max_options: Int) -> List<Parsed> {
+  // A decision has no effect on a declaration that it doesn't cover.
+  claim result.size == @declarations().size and every at, declared in @declarations() {
+    result[at] == declared.parsed(aliases)
+      or any decision in decisions.listed { decision.covers(self, declared) }
+  }
+
   @declarations().map(declared => {
     declared.settled(decisions.rulings(self, declared), aliases, max_options)
   })
@@ -132,6 +138,13 @@ fn decide(parts: [Parsed], max_options: Int) -> Verdict {
   claim if result is :converted(choice) { keeps_the_easiest(choice.record, parts) }
   claim if result is :review(problems) and parts.all(part => part is :clear(_)) {
     problems == [Problem { reason: :too_many_options }]
+  }
+
+  claim if result is :review(problems) {
+    every problem in problems {
+      problem.reason is :too_many_options
+        or any part in parts { part is :unclear(own) and own.has(problem) }
+    }
   }
 
   var clear = List<Terms>(), found = List<Problem>()
@@ -249,6 +262,13 @@ pub fn convert(
     problems == [Problem { reason: :too_many_options }]
   }
 
+  // Once a decision covers each text that can't be read, little else can keep a release in review.
+  claim if result is :review(problems) and release.declarations().all(declared => {
+    declared.parsed(aliases) is :clear(_) or is_decided(release, declared, aliases, decisions)
+  }) {
+    every problem in problems { problem.reason is :conflicting_decision | :too_many_options }
+  }
+
   decide(release.parts(aliases, decisions, max_options), max_options)
 }
 
@@ -266,6 +286,20 @@ pub fn Release.decided(self, aliases: Aliases, decisions: Decisions) -> List<Dec
           and entry.text == declared.text
       }
     }
+  }
+
+  // Nothing else is listed, and an entry has the line of each decision that covers it and no other.
+  claim every entry in result {
+    declared = Declared { folder: entry.folder, text: entry.text }
+    entry.package == @package
+      and entry.version == @version
+      and @declarations().has(declared)
+      and is_decided(self, declared, aliases, decisions)
+      and every line: Int {
+        entry.lines.has(line) == any decision in decisions.listed {
+          decision.covers(self, declared) and decision.line == line
+        }
+      }
   }
 
   if decisions.listed.is_empty() { return [] }
