@@ -1,13 +1,15 @@
 # Notes
 
 ## Open questions for the owner
-The ticket on decisions is silent on these. Each has the answer that the program gives today.
+The ticket on slashes is silent on these. Each has the answer that the program gives today, with
+`--slash-is-or`.
 
-1. **May a decision drop the clear part of an unreadable text?** It may, since `means` stands for
-   the whole text. `GPL 2 and Mine` can be settled as `MIT`, and only `decided` shows that it was.
-2. **What if a reading has too many options to compare?** The release gets `too_many_options`, once,
-   after its other problems and with no folder. That declaration isn't called a conflict, even if two
-   of its other readings differ.
+1. **What if a name in the alias table has a slash?** It's still a name, so `MIT/X11` is converted as
+   its row says. But if `MIT` and `X11` are names too, the words have two readings and go to review as
+   `ambiguous_wording`, though they were converted without the option. Rule 3 outranks rule 9 there.
+   As a `means`, those words stop the run, as any unreadable `means` does.
+2. **May a slash stand for the `or` inside a name?** It may not, since it isn't between licenses. So
+   `GPL 2/later` goes to review, with the unknown name `later`.
 
 ## Rules that must always hold
 In the first five, a decision's `means` stands in place of a text that it settled.
@@ -26,6 +28,10 @@ In the first five, a decision's `means` stands in place of a text that it settle
 7. Every release that is converted by way of a decision's `means` is in `decided`.
 8. Filling in the whole worksheet leaves nothing in review but repeated releases, conflicts and
    releases with too many options.
+9. With `--slash-is-or`, a choice written with slashes gets the same record and lost options as that
+   choice written with `or`. So if the table makes `A or B` ambiguous, `A/B` goes to review too.
+10. `--slash-is-or` changes nothing for a release that has no slash in its declarations or in the
+    decisions that cover them.
 
 ## Other rules that a user would notice
 - A license can have only one exception.
@@ -56,3 +62,9 @@ In the first five, a decision's `means` stands in place of a text that it settle
   in review.
 - A worksheet line's first appearance is that of its first version, so repeated releases and covered
   declarations don't count.
+- If a reading has too many options to compare, the release gets `too_many_options`, once, after its
+  other problems and with no folder. That declaration isn't called a conflict, even if two of its
+  other readings differ.
+- With `--slash-is-or`, spaces around a slash don't matter inside a name either, so `MIT / X11`
+  matches a row for `MIT/X11`.
+- Only the ASCII `/` is a slash.
