@@ -9,6 +9,9 @@ pub type Meaning = license(License) | exception(Text) | undecided
 pub type WordCount = Size where it >= 1
 
 pub type Aliases {
+  // The table's names and the declarations have to be split into words in the same way.
+  pub readonly slash_is_or: Bool,
+
   by_key: Map<List<Text>, List<Meaning>> = Map(),
   sizes: Map<Text, List<WordCount>> = Map(),  // of the names that begin with each word
 }
@@ -20,6 +23,7 @@ pub data InvalidTable { message: Text }
 const id_characters =
   ascii_set_where(c => c.is_letter() or c.is_digit() or c is '.' | '-' | '+' | ':')
 
+// A slash counts as a word here, so that the same tables are valid however it's read.
 fn is_name(text: Str) -> Bool { words.split(text).any(word => word.kind is :plain) }
 
 type Name = Text where is_name(it), "needs a word besides `and`, `or` and `with`"
@@ -38,21 +42,23 @@ fn Row.meaning(self) -> Meaning {
 }
 
 // Whether the words spell this name, whatever their case and spacing.
-spec fn spells(written: [Word], name: Str) -> Bool {
-  written.map(word => word.key) == words.split(name).map(word => word.key)
+spec fn spells(written: [Word], name: Str, slash_is_or: Bool) -> Bool {
+  written.map(word => word.key) == words.split(name, slash_is_or).map(word => word.key)
 }
 
 // Whether the row gives this meaning to a name, which may be its own or either of its ids.
-spec fn Row.gives(self, name: [Word], meaning: Meaning) -> Bool {
+spec fn Row.gives(self, name: [Word], meaning: Meaning, slash_is_or: Bool) -> Bool {
   match meaning {
     :license(license) => @license != "" and license.id == @license and match license.exception {
-      some(id) => @exception != "" and id == @exception and spells(name, @name)
-      none => (@exception == "" and spells(name, @name)) or spells(name, @license)
+      some(id) => @exception != "" and id == @exception and spells(name, @name, slash_is_or)
+      none => (@exception == "" and spells(name, @name, slash_is_or))
+        or spells(name, @license, slash_is_or)
     }
     :exception(id) => @exception != ""
       and id == @exception
-      and ((@license == "" and spells(name, @name)) or spells(name, @exception))
-    :undecided => @license == "" and @exception == "" and spells(name, @name)
+      and ((@license == "" and spells(name, @name, slash_is_or))
+        or spells(name, @exception, slash_is_or))
+    :undecided => @license == "" and @exception == "" and spells(name, @name, slash_is_or)
   }
 }
 
@@ -61,25 +67,29 @@ fn Aliases.add(edit self, name: Str, meaning: Meaning) {
   claim every written: List<Word> {
     every other: Meaning {
       @meanings(written).has(other)
-        == ((old self).meanings(written).has(other) or (other == meaning and spells(written, name)))
+        == ((old self).meanings(written).has(other)
+          or (other == meaning and spells(written, name, @slash_is_or)))
     }
   }
 
-  key = words.key_of(words.split(name))
+  key = words.key_of(words.split(name, @slash_is_or))
   if key.first() is some(first) { @sizes.get_or_insert(first, []).push_unique(key.size) }
   @by_key.get_or_insert(key, []).push_unique(meaning)
 }
 
 // Each id is also a name for itself.
-fn of_rows(rows: [Row]) -> Aliases {
+fn of_rows(rows: [Row], slash_is_or: Bool) -> Aliases {
+  claim result.slash_is_or == slash_is_or
+
   // A lookup finds every meaning that any row gives a name, and no other.
   claim every name: List<Word> {
     every meaning: Meaning {
-      result.meanings(name).has(meaning) == any row in rows { row.gives(name, meaning) }
+      result.meanings(name).has(meaning)
+        == any row in rows { row.gives(name, meaning, slash_is_or) }
     }
   }
 
-  var aliases = Aliases {}
+  var aliases = Aliases { slash_is_or }
   for row in rows {
     aliases.add(row.name, row.meaning())
     if not row.license.is_empty() {
@@ -93,7 +103,7 @@ fn of_rows(rows: [Row]) -> Aliases {
 }
 
 // Reads CSV with the columns name, license and exception.
-pub fn read(text: Str) -> Aliases {
+pub fn read(text: Str, slash_is_or: Bool = false) -> Aliases {
   records = csv.RecordOptions { trim_cells: true }
   rows = csv.decode_with<Row>(
     text,
@@ -104,7 +114,7 @@ pub fn read(text: Str) -> Aliases {
     fail InvalidTable { message: "{e}" }
   }
 
-  of_rows(rows)
+  of_rows(rows, slash_is_or)
 }
 
 // Returns all that the table says a name may mean, which is nothing if it's unknown.

@@ -16,9 +16,10 @@ pub data Operand { resolution: Resolution, end: Int }
 pub data Declaration { text: Str, words: List<Word>, aliases: read Aliases }
 
 pub fn Declaration.new(text: Str, aliases: Aliases) -> Declaration {
-  claim result.words == words.split(text) and identical(result.aliases, aliases)
+  claim result.words == words.split(text, aliases.slash_is_or)
+    and identical(result.aliases, aliases)
 
-  Declaration { text, words: words.split(text), aliases }
+  Declaration { text, words: words.split(text, aliases.slash_is_or), aliases }
 }
 
 pub fn Declaration.kind_at(self, at: Int) -> words.Kind? {

@@ -1,8 +1,8 @@
 import ./samples { alias_csv }
 
 // Returns the tokens, or else the problems, as one line.
-fn outcome(text: Str, more_rows: Str = "") -> Text {
-  known = aliases.read("{alias_csv}\n{more_rows}")
+fn outcome(text: Str, more_rows: Str = "", slash_is_or: Bool = false) -> Text {
+  known = aliases.read("{alias_csv}\n{more_rows}", slash_is_or)
   tokens = tokens_of(text, known) catch e {
     return e.problems.map(problem => describe(problem)).join("; ")
   }
@@ -79,6 +79,44 @@ test "a known name that begins with a parenthesis isn't called unknown" {
   expect outcome("(c) Acme terms or Mine", "(c) Acme terms,Acme,") == "unknown_name <Mine>"
 }
 
+fn slashed(text: Str, more_rows: Str = "") -> Text { outcome(text, more_rows, slash_is_or: true) }
+
+test "a slash between licenses may be read as or" {
+  expect slashed(each("MIT/Zlib", "MIT / Zlib", "MIT/ Zlib", "MIT /Zlib")) == "MIT | Zlib"
+  expect slashed("GPL 2 or later/(MIT)/Zlib") == "GPL-2.0-or-later | ( MIT ) | Zlib"
+  expect slashed("MIT/Apache-2.0 with LLVM") == "MIT | Apache-2.0 WITH LLVM-exception"
+  expect slashed("MIT/Classpath") == "misplaced_exception <Classpath>"
+  expect slashed(each("/", "MIT/", "/MIT", "MIT//Zlib", "MIT and/or Zlib")) == "malformed"
+}
+
+test "nothing else is taken for a slash" {
+  text = "MIT " + each("\\", "|", "\u{ff0f}", "\u{2044}", "\u{2215}") + " Zlib"
+  expect slashed(text) == "unknown_name <{text}>"
+}
+
+test "a name may contain a slash" {
+  rows = "MIT/X11,MIT,\nhttps://zlib.example/,Zlib,\nGPL 2 w/ CE,GPL-2.0-only,CE"
+  expect slashed(each("MIT/X11", "mit / x11"), rows) == "MIT"
+  expect slashed("MIT/X11 and GPL 2 w/ CE", rows) == "MIT & GPL-2.0-only WITH CE"
+  expect slashed("https://zlib.example//MIT/X11", rows) == "Zlib | MIT"
+  expect slashed("Old  / New/MIT", "Old/New,,") == "ambiguous_name <Old  / New>"
+}
+
+test "a slash that may be in a name or between two is refused" {
+  expect slashed(each("MIT/Zlib", "MIT / Zlib"), each("MIT/Zlib,Custom,", "MIT/Zlib,,"))
+    == "ambiguous_wording"
+}
+
+test "in a name, a slash and an or don't stand for each other" {
+  expect slashed("GPL 2/later") == "unknown_name <later>"
+  expect slashed("MIT or X11", "MIT/X11,MIT,") == "unknown_name <X11>"
+  expect slashed("MIT or Zlib", "MIT/Zlib,Custom,") == "MIT | Zlib"
+}
+
+test "a row whose name is only slashes and operators is still valid" {
+  expect slashed("MIT/Zlib", each("/,,", "and/or,,")) == "MIT | Zlib"
+}
+
 // Each way to write a license soundly, with `sound_rows` in the table.
 table Sound            | text: Str {
   one_word             | "MIT"
@@ -120,6 +158,7 @@ test "a fault gets its own reason and no other, whatever sound licenses are arou
 ) {
   parts = before.map(sound => sound.text) + [fault.text] + after.map(sound => sound.text)
   expect outcome(parts.join(each(" or ", " and ")), sound_rows) == fault.problem
+  expect slashed(parts.join("/"), sound_rows) == fault.problem
 }
 
 // The claims say that a doubtful declaration is refused. This model also says which are accepted.
