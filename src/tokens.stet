@@ -94,6 +94,10 @@ pub fn tokens_of(text: Str, aliases: Aliases) -> List<Token> {
 
   readings = readings_of(declaration)
   tokens = follow(declaration, readings)
+  if aliases.slash_is_or and is_ambiguous_with_or(declaration, readings) {
+    fail unclear(:ambiguous_wording)
+  }
+
   proof table_is_sure(declaration, readings, 0, true)
   prove every other: List<Token> {
     if Certainty.possibly.reads(declaration, 0, other) and alternates(other, true) {
@@ -104,6 +108,23 @@ pub fn tokens_of(text: Str, aliases: Aliases) -> List<Token> {
   }
 
   tokens
+}
+
+// Whether words that have a sole reading would have another, if each slash between its licenses
+// were an `or`. So "A/B" is refused like "A or B", if the table has that as a name too.
+fn is_ambiguous_with_or(declaration: Declaration, readings: [Reading]) -> Bool {
+  if not declaration.words.any(word => word.key == "/") { return false }
+  var reworded = copy declaration, at = 0
+  while at < declaration.words.size {
+    if readings[at] is :operand(operand) {
+      at = after_closes(declaration, operand.end)
+      if declaration.kind_at(at) == :or_word { reworded.words[at].key = "or" }
+    }
+
+    at += 1
+  }
+
+  readings_of(reworded)[0] is :several
 }
 
 // Follows the readings from the first word to the last.

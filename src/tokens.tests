@@ -113,6 +113,13 @@ test "in a name, a slash and an or don't stand for each other" {
   expect slashed("MIT or Zlib", "MIT/Zlib,Custom,") == "MIT | Zlib"
 }
 
+test "a choice that's refused with or is refused with a slash" {
+  rows = "MIT/X11,MIT,\nMIT or Zlib,Custom,\nMIT/X11 or LLVM-1,Custom,\nOld,LLVM-1,"
+  expect slashed(each("MIT/Zlib", "MIT/X11/(MIT/Zlib)", "MIT/X11/LLVM-1"), rows)
+    == "ambiguous_wording"
+  expect slashed("Zlib/MIT/X11", rows) == "Zlib | MIT"
+}
+
 test "a row whose name is only slashes and operators is still valid" {
   expect slashed("MIT/Zlib", each("/,,", "and/or,,")) == "MIT | Zlib"
 }
@@ -227,7 +234,7 @@ fn model_readings(
   } else {
     if written[at] == ")" { firsts.push(Step { spelling: ")", end: at + 1 }) }
     if written[at] == "and" { firsts.push(Step { spelling: "&", end: at + 1 }) }
-    if written[at] == "or" { firsts.push(Step { spelling: "|", end: at + 1 }) }
+    if written[at] is "or" | "/" { firsts.push(Step { spelling: "|", end: at + 1 }) }
   }
 
   firsts.flat_map(first => {
@@ -236,11 +243,23 @@ fn model_readings(
   })
 }
 
+// Returns the readings of the words, or if there's just one, of the same choice written with `or`.
+fn model_readings_with_or(written: [Str], rows: [ModelRow]) -> List<List<Step>> {
+  readings = model_readings(written, 0, true, rows)
+  if readings.size != 1 { return readings }
+  var reworded = copy written
+  for step in readings[0] {
+    if step.spelling == "|" { reworded[step.end - 1] = "or" }
+  }
+
+  model_readings(reworded, 0, true, rows)
+}
+
 // Returns whether the text was accepted.
 fn check_against_model(written: [Str], rows: [ModelRow]) -> Bool {
   lines = rows.map(row => "{row.name},{row.sense.cells}\n")
-  known = aliases.read("name,license,exception\n" + lines.join(""))
-  readings = model_readings(written, 0, true, rows)
+  known = aliases.read("name,license,exception\n" + lines.join(""), written.has("/"))
+  readings = model_readings_with_or(written, rows)
   tokens = tokens_of(written.join(" "), known) catch e {
     expect readings.size != 1 or readings[0].any(step => step.spelling == "?")
     expect not e.problems.is_empty()
@@ -262,15 +281,23 @@ test "words are accepted just when they have one clear reading, however the name
     "a or unknown with x",
     "a with x with x",
     "a and or b",
+    "a / b / a",
+    "a / b with x",
+    "( a ) / b",
+    "a / unknown / b",
+    "a and / or b",
   )
 
-  // Any two runs of the words may also be names, with any meanings.
+  // Any two runs of the words may also be names, with any meanings, and with `or` for a slash.
   written = text.words().list()
   var extras = List<ModelRow>()
   for start in 0..written.size {
     for end in start + 1..=written.size {
-      if written[start..end].all(word => word is "(" | ")" | "and" | "or" | "with") { continue }
-      extras.extend(Sense.all.map(sense => ModelRow { name: written[start..end].join(" "), sense }))
+      run = written[start..end].join(" ")
+      for name in [run, run.replace("/", "or")] {
+        if name.words().all(word => word is "(" | ")" | "and" | "or" | "with") { continue }
+        for sense in Sense.all { extras.push_unique(ModelRow { name, sense }) }
+      }
     }
   }
 
