@@ -1,4 +1,5 @@
-// license-choices --aliases TABLE [--decisions FILE] [--worksheet] [--out REPORT] [RELEASES]
+// license-choices --aliases TABLE [--decisions FILE] [--worksheet] [--slash-is-or] [--out REPORT]
+//   [RELEASES]
 import cli
 import io
 import json
@@ -20,6 +21,7 @@ data Arguments {
   aliases: cli.File,  // the alias table, as CSV with the columns name,license,exception
   decisions: cli.File?,  // what reviewers have decided, as JSON Lines
   worksheet: Bool,  // write what's left to decide, in place of the report
+  slash_is_or: Bool,  // read A/B as A or B, only for registries where a slash meant a choice
   out: cli.File?,  // where to write the report (default: standard output)
   max_options: OptionLimit = 1000,  // send a release with more options than this to review
 }
@@ -29,6 +31,7 @@ Arguments is cli.Cli {
   aliases as "-a --aliases TABLE",
   decisions as "--decisions FILE",
   worksheet as "--worksheet",
+  slash_is_or as "--slash-is-or",
   out as "-o --out REPORT",
   max_options as "--max-options N"
 }
@@ -59,7 +62,9 @@ fn read_aliases(arguments: Arguments) -> Aliases {
   file = arguments.aliases
   contents = open_input(file, arguments.out?.path()).read_all()
   text = contents.utf8() else fail Failure.bad_input("{file}: it isn't UTF-8")
-  aliases.read(text) catch e { fail Failure.bad_input("{file}: {e.message}") }
+  aliases.read(text, arguments.slash_is_or) catch e {
+    fail Failure.bad_input("{file}: {e.message}")
+  }
 }
 
 // Passes on each line that isn't blank, with its number, and stops at the first that's bad.

@@ -36,3 +36,4 @@ expect_text err 'would overwrite an input'
 
 expect_exit 0 "$PROGRAM" --help
 expect_text out usage
+expect_text out 'only for registries where a slash meant a choice'
