@@ -13,12 +13,12 @@ MAX_SLOWDOWN = 100
 TABLE = "name,license,exception\n" + "".join(f"Number {n},L{n},\n" for n in range(2000))
 
 
-def seconds_per_byte(declarations, more_rows=""):
+def seconds_per_byte(declarations, more_rows="", options=()):
     with open("table", "w") as table:
         table.write(TABLE + more_rows)
     releases = [{"package": f"p{n}", "version": "1", **d} for n, d in enumerate(declarations)]
     lines = "".join(json.dumps(release) + "\n" for release in releases)
-    command = [os.environ["PROGRAM"], "--aliases", "table"]
+    command = [os.environ["PROGRAM"], "--aliases", "table", *options]
     before = resource.getrusage(resource.RUSAGE_CHILDREN).ru_utime
     run = subprocess.run(command, input=lines, capture_output=True, text=True, timeout=60)
     assert run.stdout, run.stderr
@@ -29,8 +29,8 @@ def seconds_per_byte(declarations, more_rows=""):
 ordinary = seconds_per_byte([{"license": "Number 1 or L2", "folders": {"a": "L3"}}] * 30_000)
 
 
-def check(shape, declaration, more_rows=""):
-    slowdown = seconds_per_byte([declaration], more_rows) / ordinary
+def check(shape, declaration, more_rows="", options=()):
+    slowdown = seconds_per_byte([declaration], more_rows, options) / ordinary
     assert slowdown <= MAX_SLOWDOWN, f"{shape}: {slowdown:.0f} times as slow as usual"
 
 
@@ -46,6 +46,20 @@ for joint, first in itertools.product([" ", " and ", " with ", ") ("], ["Whereas
     }
     for kind, text in texts.items():
         check(f"{kind}, with {name[:24]}... in the table", {"license": text}, f"{name},L1,\n")
+
+# The same for a name with many slashes, where each might also be an `or`.
+for first in ["Whereas", "Number"]:
+    name = "/".join([first, *(f"clause{n}" for n in range(1000))])
+    texts = {
+        "the name itself": name,
+        "the name with a changed end": name + " too",
+        "other names": "/".join(f"Number {n % 9}" for n in range(1000)),
+        "unknown names": "/".join(["Mine"] * 1000),
+        "slashes": "/" * 10_000,
+    }
+    for kind, text in texts.items():
+        shape = f"{kind}, with {name[:24]}... in the table"
+        check(shape, {"license": text}, f"{name},L1,\n", ["--slash-is-or"])
 
 
 def all_of(numbers):

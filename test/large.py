@@ -11,9 +11,9 @@ with open("table", "w") as table:
     table.write("Far Apart,L2,\n")
 
 
-def convert(releases):
+def convert(releases, *options):
     lines = "".join(json.dumps(release) + "\n" for release in releases)
-    command = [os.environ["PROGRAM"], "--aliases", "table"]
+    command = [os.environ["PROGRAM"], "--aliases", "table", *options]
     run = subprocess.run(command, input=lines, capture_output=True, text=True, timeout=60)
     assert run.stdout, run.stderr
     report = json.loads(run.stdout)
@@ -47,6 +47,20 @@ report = convert(
 )
 assert [len(report[name]) for name in ("records", "lost", "review")] == [40_000, 20_000, 0]
 assert all(len(record["versions"]) == 5 for record in report["records"])
+
+# As many releases, in which every other version writes its choice with a slash.
+choice = ["The Number 1 License or L2", "L2/The Number 1 License"]
+releases = (
+    {"package": f"p{package}", "version": str(version), "license": choice[version % 2]}
+    for version in range(10)
+    for package in range(20_000)
+)
+report = convert(releases, "--slash-is-or")
+assert [record["any_of"] for record in report["records"]] == [["L1", "L2"]] * 20_000
+
+slashed = "/".join(f"L{n % 1000}" for n in range(50_000))
+report = convert([{"package": "p", "version": "1", "license": slashed}], "--slash-is-or")
+assert len(report["records"][0]["any_of"]) == 1000
 
 # Thousands of folders, which repeat nine choices and also need a hundred other licenses.
 report = convert_one("L0", choices(9) * 250 + [f"L{n}" for n in range(100, 200)])
