@@ -1,15 +1,7 @@
 # Notes
 
 ## Open questions for the owner
-The ticket on slashes is silent on these. Each has the answer that the program gives today, with
-`--slash-is-or`.
-
-1. **What if a name in the alias table has a slash?** It's still a name, so `MIT/X11` is converted as
-   its row says. But if `MIT` and `X11` are names too, the words have two readings and go to review as
-   `ambiguous_wording`, though they were converted without the option. Rule 3 outranks rule 9 there.
-   As a `means`, those words stop the run, as any unreadable `means` does.
-2. **May a slash stand for the `or` inside a name?** It may not, since it isn't between licenses. So
-   `GPL 2/later` goes to review, with the unknown name `later`.
+None.
 
 ## Rules that must always hold
 In the first five, a decision's `means` stands in place of a text that it settled.
@@ -67,4 +59,7 @@ In the first five, a decision's `means` stands in place of a text that it settle
   other readings differ.
 - With `--slash-is-or`, spaces around a slash don't matter inside a name either, so `MIT / X11`
   matches a row for `MIT/X11`.
+- With that option, a name with a slash is ambiguous if its parts are names too, so as a `means` it
+  stops the run. Rule 3 outranks rule 9 there.
+- A slash never stands for the `or` inside a name, so `GPL 2/later` has the unknown name `later`.
 - Only the ASCII `/` is a slash.
