@@ -664,6 +664,85 @@ test "a meaning may have a slash, and a decision's text still has to match exact
   )
 }
 
+// The cases that came with the ticket on slips in the inputs.
+
+const short_table = """
+  name,license,exception
+  Expat,MIT,
+  GPL 2,GPL-2.0-only,
+  Classpath exception,,Classpath-exception-2.0
+
+  """
+
+// A slip stops the run with any options, and nothing is written.
+fn check_slip(arguments: Str, input: Str, message: Str) {
+  write_file("decided", "")
+  for options in ["", "--worksheet", "--slash-is-or", "--decisions decided", "--max-options 1"] {
+    for out in ["", "-o report", "-o new"] {
+      expect run_command("{arguments} {options} {out}", input: input) == refused(message)
+    }
+  }
+
+  expect read_file("report") == "earlier" and read_file("new") is none
+}
+
+// The table is refused whether or not a release uses the faulty rows.
+fn check_bad_rows(rows: Str, license: Str, reason: Str) {
+  write_file("table", short_table + rows)
+  for text in [license, "GPL 2"] {
+    release = `{"package":"fern","version":"1","license":"` + text + `"}` + "\n"
+    check_slip("--aliases table", release, "table: {reason}")
+  }
+}
+
+test "two tables that were joined are refused" with scenarios {
+  with_tool(() => {
+    check_bad_rows(
+      "name,license,exception\nISC License,ISC,\n",
+      "MIT or LICENSE",
+      "a second header, as if two tables were joined, on line 5",
+    )
+
+    check_bad_rows(
+      "Apache 2,Apache-2.0,\n\u{feff}Name,Exception,License\nLLVM,LLVM-exception,\n",
+      "MIT or LLVM",
+      "a second header, as if two tables were joined, on line 6",
+    )
+  })
+}
+
+const odd_rows = "name,MIT,\nLICENSE,,\nGPL-2.0,,\nGPLv2,GPL-2.0,"
+
+const odd_releases: List<Str> = [
+  `{"package":"fern","version":"1","license":"name"}`,
+  `{"package":"fern","version":"2","license":"GPLv2"}`,
+  `{"package":"fern","version":"3","license":"GPL-2.0"}`,
+  `{"package":"fern","version":"4","license":"MIT or LICENSE"}`,
+]
+
+test "a name may be a column's, or an ambiguous id, and the last row needs no newline"
+    with scenarios {
+  check_case(
+    "",
+    input: odd_releases,
+    exit_code: 1,
+    output: [
+      `{`,
+      `  "records": [`,
+      `    {"package":"fern","versions":["1"],"all_of":["MIT"]},`,
+      `    {"package":"fern","versions":["2"],"all_of":["GPL-2.0"]}`,
+      `  ],`,
+      `  "lost": [],`,
+      `  "review": [`,
+      `    {"package":"fern","version":"3","license":"GPL-2.0","problems":[{"reason":"ambiguous_name","name":"GPL-2.0","candidates":["GPL-2.0"],"message":"the alias table doesn't give this name one meaning"}]},`,
+      `    {"package":"fern","version":"4","license":"MIT or LICENSE","problems":[{"reason":"ambiguous_name","name":"LICENSE","message":"the alias table doesn't give this name one meaning"}]}`,
+      `  ]`,
+      `}`,
+    ],
+    alias_table: short_table + odd_rows,
+  )
+}
+
 // A model of the whole command, which covers the reading and writing that the claims don't.
 
 type Package = a | b
