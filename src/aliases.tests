@@ -89,3 +89,55 @@ test "a table is refused if reading it could drop or merge rows" {
 
   expect read(text) fails InvalidTable { .. }
 }
+
+type Column = name | license | exception | note
+
+table Style | before: Str         | after: Str {
+  plain     | ""                  | ""
+  padded    | " "                 | "\t"
+  quoted    | `"`                 | `"`
+  marked    | "\u{feff}"          | ""
+  stacked   | "\u{feff}\u{feff} " | ""
+}
+
+data Heading { place: u8, style: Style, capitals: u16 }
+
+fn Heading.written(self, column: Column) -> Text {
+  var cell = ""
+  for at, letter in column.name.bytes {
+    is_capital = ((@capitals >> at) & 1) == 1
+    cell.push_char(Char(if is_capital { letter.upper_ascii() } else { letter }))
+  }
+
+  "{@style.before}{cell}{@style.after}"
+}
+
+// Some of these take more than one line, or none of the table's rows.
+table Filler | text: Str {
+  row        | "Expat,MIT,,\n"
+  windows    | "zlib,Zlib,,\r\n"
+  two_lines  | "ISC License,ISC,,\"asked\nlegal\"\n"
+  blank      | "\n"
+  empty_row  | ",,,\n"
+}
+
+test "a second header is refused by its line, however it's written and whatever is around it" (
+  before: List<Filler>,
+  headings: [Heading; 4],
+  after: List<Filler>,
+) {
+  first = "name,license,exception,note\n" + before.map(filler => filler.text).join("")
+  columns = Column.all.sorted_by(column => headings[Int(column)].place)
+  header = columns.map(column => headings[Int(column)].written(column)).join(",")
+  expect refusal("{first}{header}\n" + after.map(filler => filler.text).join(""))
+    == "a second header, as if two tables were joined, on line {first.count("\n") + 1}"
+}
+
+test "a row that lacks one of the three headings is an alias like any other" {
+  cells = ["name", "license", "exception", "licenses"]
+  (name, id, exception, note) = (each(cells), each(cells), each(cells), each(cells))
+  row = [name, id, exception, note]
+  if id == exception or Set.of(row).has_all(Set.of(cells[..3])) { return }
+  known = read("name,license,exception,note\n{row.join(",")}")
+  expect known.meanings(words.split(name)).has(:license(license("{id} WITH {exception}")))
+}
