@@ -24,6 +24,7 @@ In the first five, a decision's `means` stands in place of a text that it settle
    choice written with `or`. So if the table makes `A or B` ambiguous, `A/B` goes to review too.
 10. `--slash-is-or` changes nothing for a release that has no slash in its declarations or in the
     decisions that cover them.
+11. A table is only accepted if no id comes from a header.
 
 ## Other rules that a user would notice
 - A license can have only one exception.

@@ -1,5 +1,6 @@
 // The policy team's alias table, which is the only source of what a name means.
 import csv
+import unicode
 import ./terms { License }
 import ./words { Word }
 
@@ -102,8 +103,31 @@ fn of_rows(rows: [Row], slash_is_or: Bool) -> Aliases {
   aliases
 }
 
+// A table that was joined to another keeps its byte-order mark, in front of its first heading.
+fn is_header(cells: [Text]) -> Bool {
+  keys = cells.map(cell => unicode.name_key(cell.replace("\u{feff}", "")))
+  keys.has("name") and keys.has("license") and keys.has("exception")
+}
+
+// This looks at the cells and not at a Row, since a heading may be in a column that Row ignores.
+fn second_header_line(text: Str) -> Int? {
+  var reader = csv.reader(text, ',')
+  {
+    _ = reader.next()
+    while reader.next() {
+      if is_header(reader.row) { return reader.line }
+    }
+  } catch _ {}  // Decoding refuses invalid CSV too, and names the table's first fault.
+
+  none
+}
+
 // Reads CSV with the columns name, license and exception.
 pub fn read(text: Str, slash_is_or: Bool = false) -> Aliases {
+  if second_header_line(text) is some(line) {
+    fail InvalidTable { message: "a second header, as if two tables were joined, on line {line}" }
+  }
+
   records = csv.RecordOptions { trim_cells: true }
   rows = csv.decode_with<Row>(
     text,
