@@ -1,5 +1,8 @@
 // These tests run the real main on a simulated machine.
-import server/scenarios { CommandResult, check_all_or_nothing, read_file, run_command, write_file }
+import file_details
+import server/scenarios {
+  CommandResult, check_all_or_nothing, main_host, read_file, run_command, write_file,
+}
 import ./problems { Reason }
 
 const example_aliases: Str = embed "../example/aliases.csv"
@@ -741,6 +744,29 @@ test "a name may be a column's, or an ambiguous id, and the last row needs no ne
     ],
     alias_table: short_table + odd_rows,
   )
+}
+
+test "old records that are piped in aren't overwritten" with scenarios {
+  with_tool(() => {
+    records = as_lines(odd_releases)
+    write_file("table", short_table + odd_rows)
+    write_file("old", records)
+    expect run_command("--aliases table --out old", input: records)
+      == refused("--out would overwrite old records")
+    expect read_file("old") == records
+  })
+}
+
+test "an --out that can't be read is left alone" with scenarios {
+  with_tool(() => {
+    write_file("kept/report", "earlier")
+
+    // Either the file can only be written, or its folder can't be entered.
+    main_host().run_function(() => file_details.chmod(each("kept/report", "kept"), 0o200))
+    expect run_command("-a table {each("clear", "")} -o kept/report", input: clear_release)
+      == refused("--out can't be checked for old records: kept/report: access is denied")
+    expect read_file("kept/report") == "earlier"
+  })
 }
 
 // A model of the whole command, which covers the reading and writing that the claims don't.

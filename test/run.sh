@@ -34,6 +34,33 @@ expect_text err 'would overwrite an input'
 expect_exit 2 "$PROGRAM" --aliases table --out old < old
 expect_text err 'would overwrite an input'
 
+# However the old records arrive, --out doesn't replace them.
+cp old before
+for command in \
+  'cat old | "$PROGRAM" --aliases table --out old' \
+  '"$PROGRAM" --aliases table --out old <> old' \
+  '{ read -r first; "$PROGRAM" --aliases table --out old; } < old' \
+  '"$PROGRAM" --aliases table before --out link' \
+  '"$PROGRAM" --aliases table before --out /dev/stdout 1<> old' \
+  'rm old; { sleep 1; cat before; } | tee old | "$PROGRAM" --aliases table --out old'
+do
+  expect_exit 2 sh -c "$command"
+  expect_text err '--out would overwrite old records'
+  cmp old before
+done
+
+# Devices and pipes are written without being read.
+"$PROGRAM" --aliases table old > expected 2> err || [ $? = 1 ]
+expect_exit 1 "$PROGRAM" --aliases table old --out /dev/null
+expect_exit 1 "$PROGRAM" --aliases table old --out /dev/stdout
+cmp out expected
+"$PROGRAM" --aliases table old --out /dev/stdout 2> err | cmp - expected
+mkfifo pipe
+timeout 20 cat pipe > piped &
+expect_exit 1 timeout 20 "$PROGRAM" --aliases table old --out pipe
+wait
+cmp piped expected
+
 expect_exit 0 "$PROGRAM" --help
 expect_text out usage
 expect_text out 'only for registries where a slash meant a choice'
