@@ -25,6 +25,7 @@ In the first five, a decision's `means` stands in place of a text that it settle
 10. `--slash-is-or` changes nothing for a release that has no slash in its declarations or in the
     decisions that cover them.
 11. A table is only accepted if no id comes from a header.
+12. `--out` never replaces a file that holds an old record.
 
 ## Other rules that a user would notice
 - A license can have only one exception.
@@ -47,6 +48,8 @@ In the first five, a decision's `means` stands in place of a text that it settle
 - An alias stands for one license or exception, and can't stand for a phrase such as `A or B`.
 - The alias table may have other columns, such as notes, which are ignored.
 - `--out` is refused if it's one of the inputs.
+- `--out` is searched for old records just before the report is saved, so a fault in an input is named
+  first. That includes a file that `/dev/stdout` leads to.
 - An option can only be given once, so a second alias table is refused.
 - A decision has to have `text` and `means`, and its package and versions can't be empty. A null
   `folder` is the same as none, but `""` is a folder. A `note` may be any JSON.

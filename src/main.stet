@@ -11,6 +11,10 @@ import ./releases { Release }
 import ./report
 import ./worksheet
 
+// Nothing is saved until the file that it would replace has been searched for an old record.
+claim before io.save_or_print(out, _) { last holds_old_record(out) returned false }
+claim never uses files except [files.read, io.save_or_print]
+
 const overwrites_input = "--out would overwrite an input"
 
 type OptionLimit = Int where it >= 1, "must be at least 1"
@@ -39,8 +43,32 @@ Arguments is cli.Cli {
 // Each holds the message for the user.
 type Failure = bad_input(Text) | write_failed(Text)
 
+fn unreadable_output(reason: io.Error) -> Failure {
+  :bad_input("--out can't be checked for old records: {reason.unquoted()}")
+}
+
+fn stat_output(path: Path) -> io.Stat? {
+  io.stat(path) catch e { fail unreadable_output(e) }
+}
+
+// The records may have come from --out by way of a pipe, which only its contents can show.
+fn holds_old_record(out: Path?) -> Bool {
+  path = out else return false
+  if stat_output(path)?.kind != :file { return false }
+  {
+    var existing = io.reader(path)
+    while existing.read_line() is some(line) {
+      if releases.is_record(line) { return true }
+    }
+  } catch e {
+    fail unreadable_output(e)
+  }
+
+  false
+}
+
 fn open_input(file: cli.File, out: Path?) -> io.Reader {
-  if out is some(path) and io.is_same_file(path, file.path()) {
+  if out is some(path) and stat_output(path) is not none and io.is_same_file(path, file.path()) {
     fail Failure.bad_input(overwrites_input)
   }
 
@@ -51,7 +79,7 @@ fn open_input(file: cli.File, out: Path?) -> io.Reader {
 fn open_standard_input(out: Path?) -> io.Reader {
   path = out else return io.stdin()
   file = io.open_stdin() else return io.stdin()
-  if io.stat(path) is some(existing) and existing.is_same_file(file.stat()) {
+  if stat_output(path) is some(existing) and existing.is_same_file(file.stat()) {
     fail Failure.bad_input(overwrites_input)
   }
 
@@ -118,7 +146,11 @@ fn run(arguments: Arguments) -> u8 {
   recorded = read_decisions(arguments, known)
   listed = read_releases(arguments)
   migration = migrate(listed, known, recorded, arguments.max_options)
-  io.save_or_print(arguments.out?.path(), add => {
+
+  // This comes last, since the export may have been filling the file as well as our input.
+  out = arguments.out?.path()
+  if holds_old_record(out) { fail Failure.bad_input("--out would overwrite old records") }
+  io.save_or_print(out, add => {
     if arguments.worksheet {
       worksheet.write(worksheet.questions(migration.reviews, known, recorded), add)
     } else {

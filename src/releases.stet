@@ -25,6 +25,11 @@ pub Release is Json
 // Skipping a misspelled field or a repeated folder would drop a declaration, so both are refused.
 pub fn read(line: [u8]) -> Release { json.decode_strict<Release>(line) }
 
+pub fn is_record(line: [u8]) -> Bool {
+  _ = read(line) catch _ { return false }
+  true
+}
+
 pub type Verdict = converted(Choice) | review(List<Problem>)
 
 pub data Declared { folder: Text?, text: Text }
