@@ -822,6 +822,28 @@ test "two runs can replace one report at the same time" with scenarios {
   with_tool(() => check_concurrent("-a table clear -o report", "-a table old -o report"))
 }
 
+test "a table that contradicts itself about an id is refused" with scenarios {
+  with_tool(() => {
+    check_bad_rows(
+      "CE,Classpath-exception-2.0,\n",
+      "GPL 2 or CE",
+      `an id is both a license and an exception: "Classpath-exception-2.0"`,
+    )
+
+    check_bad_rows(
+      "CE,classpath-EXCEPTION-2.0,\n",
+      "GPL 2 or CE",
+      `an id is both a license and an exception: "Classpath-exception-2.0" and "classpath-EXCEPTION-2.0"`,
+    )
+
+    check_bad_rows(
+      "MIT style,mit,\n",
+      "Expat and MIT style",
+      `an id is spelled in two ways: "MIT" and "mit"`,
+    )
+  })
+}
+
 // A model of the whole command, which covers the reading and writing that the claims don't.
 
 type Package = a | b
