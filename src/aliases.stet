@@ -78,8 +78,24 @@ fn Aliases.add(edit self, name: Str, meaning: Meaning) {
   @by_key.get_or_insert(key, []).push_unique(meaning)
 }
 
+spec fn is_same_id(first: Str, second: Str) -> Bool {
+  first != "" and second != "" and first.lower_ascii() == second.lower_ascii()
+}
+
+// Each id has one spelling, and is a license or an exception but never both.
+spec fn agree_on_ids(rows: [Row]) -> Bool {
+  every one in rows {
+    every other in rows {
+      not is_same_id(one.license, other.exception)
+        and (if is_same_id(one.license, other.license) { one.license == other.license })
+        and (if is_same_id(one.exception, other.exception) { one.exception == other.exception })
+    }
+  }
+}
+
 // Each id is also a name for itself.
 fn of_rows(rows: [Row], slash_is_or: Bool) -> Aliases {
+  claim succeeds == agree_on_ids(rows)
   claim result.slash_is_or == slash_is_or
 
   // A lookup finds every meaning that any row gives a name, and no other.
