@@ -93,19 +93,68 @@ spec fn agree_on_ids(rows: [Row]) -> Bool {
   }
 }
 
+type Role = license | exception
+data IdUse { id: Text, role: Role }
+
+fn contradiction(first: IdUse, later: IdUse) -> InvalidTable {
+  fault = if first.role == later.role {
+    "spelled in two ways"
+  } else {
+    "both a license and an exception"
+  }
+
+  other = if first.id == later.id { "" } else { " and \"{later.id}\"" }
+  InvalidTable { message: "an id is {fault}: \"{first.id}\"{other}" }
+}
+
+// `first_uses` is keyed by each id in lower case.
+fn note_use(edit first_uses: Map<Text, IdUse>, later: IdUse) {
+  if later.id.is_empty() { return }
+  first = first_uses.get_or_insert(later.id.lower_ascii(), later)
+  if first != later { fail contradiction(first, later) }
+}
+
+spec fn is_noted(first_uses: Map<Text, IdUse>, id: Text, role: Role) -> Bool {
+  id == "" or first_uses.get(id.lower_ascii()) == IdUse { id, role }
+}
+
+fn check_ids(rows: [Row]) {
+  claim succeeds == agree_on_ids(rows)
+
+  var first_uses = Map<Text, IdUse>()
+  for at, row in rows {
+    invariant every done in rows[..at] {
+      is_noted(first_uses, done.license, :license)
+        and is_noted(first_uses, done.exception, :exception)
+    }
+
+    invariant every key, first in first_uses {
+      first.id != "" and key == first.id.lower_ascii() and any done in rows[..at] {
+        first.id == if first.role is :license { done.license } else { done.exception }
+      }
+    }
+
+    note_use(edit first_uses, IdUse { id: row.license, role: :license })
+    note_use(edit first_uses, IdUse { id: row.exception, role: :exception })
+  }
+}
+
 // Each id is also a name for itself.
 fn of_rows(rows: [Row], slash_is_or: Bool) -> Aliases {
   claim succeeds == agree_on_ids(rows)
-  claim result.slash_is_or == slash_is_or
+  claim if succeeds { result.slash_is_or == slash_is_or }
 
   // A lookup finds every meaning that any row gives a name, and no other.
-  claim every name: List<Word> {
-    every meaning: Meaning {
-      result.meanings(name).has(meaning)
-        == any row in rows { row.gives(name, meaning, slash_is_or) }
+  claim if succeeds {
+    every name: List<Word> {
+      every meaning: Meaning {
+        result.meanings(name).has(meaning)
+          == any row in rows { row.gives(name, meaning, slash_is_or) }
+      }
     }
   }
 
+  check_ids(rows)
   var aliases = Aliases { slash_is_or }
   for row in rows {
     aliases.add(row.name, row.meaning())

@@ -56,6 +56,13 @@ test "a faulty table is refused" {
   expect refusal("") == "name: there's no column with this name, on line 1"
 }
 
+test "an exception has one spelling too, and a row can contradict itself" {
+  expect refusal("name,license,exception\nClasspath,,CE\nGPLv2+CE,GPL-2.0,ce")
+    == `an id is spelled in two ways: "CE" and "ce"`
+  expect refusal("name,license,exception\nBoth,MIT,MIT")
+    == `an id is both a license and an exception: "MIT"`
+}
+
 // Any of these could be mistaken for CSV's own syntax, or for the header.
 table Awkward | name: Str         | cell: Str {
   comment     | "#1"              | "#1"
