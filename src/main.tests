@@ -844,6 +844,14 @@ test "a table that contradicts itself about an id is refused" with scenarios {
   })
 }
 
+test "a dash isn't an id" with scenarios {
+  with_tool(() => {
+    reason = "needs a letter or a digit, or else an empty cell for none, on line 5"
+    check_bad_rows("X11,MIT,-\n", "X11", "exception: {reason}")
+    check_bad_rows("PD,-,\n", "PD", "license: {reason}")
+  })
+}
+
 // A model of the whole command, which covers the reading and writing that the claims don't.
 
 type Package = a | b
