@@ -187,8 +187,26 @@ fn second_header_line(text: Str) -> Int? {
   none
 }
 
+spec fn has_letter_or_digit(id: Str) -> Bool {
+  any byte in id.bytes { byte is 'a'..='z' | 'A'..='Z' | '0'..='9' }
+}
+
 // Reads CSV with the columns name, license and exception.
 pub fn read(text: Str, slash_is_or: Bool = false) -> Aliases {
+  // No name leads to an id that's only marks.
+  claim if succeeds {
+    every name: List<Word> {
+      every meaning in result.meanings(name) {
+        match meaning {
+          :license(license) => has_letter_or_digit(license.id)
+            and if license.exception is some(id) { has_letter_or_digit(id) }
+          :exception(id) => has_letter_or_digit(id)
+          :undecided => true
+        }
+      }
+    }
+  }
+
   if second_header_line(text) is some(line) {
     fail InvalidTable { message: "a second header, as if two tables were joined, on line {line}" }
   }

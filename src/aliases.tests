@@ -63,6 +63,17 @@ test "an exception has one spelling too, and a row can contradict itself" {
     == `an id is both a license and an exception: "MIT"`
 }
 
+test "any short id is accepted just when it has a letter or a digit" {
+  pieces = ["", "a", "Z", "7", ".", "-", "+", ":"]
+  id = "{each(pieces[1..])}{each(pieces)}{each(pieces)}"
+  is_real = ["a", "Z", "7"].any(piece => id.contains(piece))
+  for (column, cells) in [("license", "{id},"), ("exception", ",{id}")] {
+    reason = "{column}: needs a letter or a digit, or else an empty cell for none, on line 3"
+    expect refusal("name,license,exception\nExpat,MIT,\nOther,{cells}")
+      == if is_real { "accepted" } else { reason }
+  }
+}
+
 // Any of these could be mistaken for CSV's own syntax, or for the header.
 table Awkward | name: Str         | cell: Str {
   comment     | "#1"              | "#1"
