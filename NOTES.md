@@ -24,8 +24,8 @@ In the first five, a decision's `means` stands in place of a text that it settle
    choice written with `or`. So if the table makes `A or B` ambiguous, `A/B` goes to review too.
 10. `--slash-is-or` changes nothing for a release that has no slash in its declarations or in the
     decisions that cover them.
-11. A table is only accepted if each id has one spelling, is a license or an exception but never
-    both, and doesn't come from a header.
+11. A table is only accepted if each id has a letter or digit and one spelling, is a license or an
+    exception but never both, and doesn't come from a header.
 12. `--out` never replaces a file that holds an old record.
 
 ## Other rules that a user would notice

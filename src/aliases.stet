@@ -31,7 +31,9 @@ type Name = Text where is_name(it), "needs a word besides `and`, `or` and `with`
 
 type Id = Text
   where it.is_empty() or (is_name(it) and it.bytes.all(c => id_characters.has(c))),
-    "must be one id, made of letters, digits and the marks (.-+:)"
+    "must be one id, made of letters, digits and the marks (.-+:)",
+    it.is_empty() or it.bytes.any(c => c.is_letter() or c.is_digit()),
+    "needs a letter or a digit, or else an empty cell for none"
 
 data Row { name: Name, license: Id, exception: Id }
 Row is csv.Csv
