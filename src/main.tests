@@ -852,6 +852,16 @@ test "a dash isn't an id" with scenarios {
   })
 }
 
+test "input with no releases is refused" with scenarios {
+  with_tool(() => {
+    nothing = each("", "\n  \n", "\u{feff}", "\u{feff}\r\n\t")
+    write_file("table", short_table)
+    write_file("old", nothing)
+    check_slip("--aliases table", nothing, "standard input: no releases")
+    check_slip("--aliases table old", clear_release, "old: no releases")
+  })
+}
+
 // A model of the whole command, which covers the reading and writing that the claims don't.
 
 type Package = a | b

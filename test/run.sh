@@ -49,6 +49,12 @@ do
   cmp old before
 done
 
+# The table uses up standard input, which leaves no releases.
+cp report before
+cat table | expect_exit 2 "$PROGRAM" --aliases /dev/stdin --out report
+expect_text err 'no releases'
+cmp report before
+
 # Devices and pipes are written without being read.
 "$PROGRAM" --aliases table old > expected 2> err || [ $? = 1 ]
 expect_exit 1 "$PROGRAM" --aliases table old --out /dev/null
