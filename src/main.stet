@@ -168,6 +168,13 @@ fn finish(exit_code: u8, message: Str) -> u8 {
 }
 
 fn main() -> u8 {
+  // Apart from --help, 0 means that there was a release, and that none of them needs review.
+  claim result != 0 or run never called or any read_releases(_) returned listed {
+    not listed.is_empty() and any migrate(migrated, _, _, _) returned migration {
+      identical(migrated, listed) and migration.reviews.is_empty()
+    }
+  }
+
   arguments = cli.read<Arguments>("license-choices", reject_repeats: true) catch e {
     return cli.report(e)
   }
