@@ -27,6 +27,8 @@ In the first five, a decision's `means` stands in place of a text that it settle
 11. A table is only accepted if each id has a letter or digit and one spelling, is a license or an
     exception but never both, and doesn't come from a header.
 12. `--out` never replaces a file that holds an old record.
+13. Exit code 0 means that there was at least one release, and that all were converted. `--help`
+    isn't a run, and exits with 0 too.
 
 ## Other rules that a user would notice
 - A license can have only one exception.

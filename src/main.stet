@@ -129,6 +129,8 @@ fn read_decisions(arguments: Arguments, known: Aliases) -> Decisions {
 
 // One bad line stops the run, since it might have been a second listing of any release.
 fn read_releases(arguments: Arguments) -> List<Release> {
+  claim if succeeds { not result.is_empty() }
+
   out = arguments.out?.path()
   (source, input) = match arguments.releases {
     some(file) => ("{file}", open_input(file, out))
@@ -137,6 +139,7 @@ fn read_releases(arguments: Arguments) -> List<Release> {
 
   var listed = List<Release>()
   read_json_lines(source, input, (line, _) => listed.push(releases.read(line)))
+  if listed.is_empty() { fail Failure.bad_input("{source}: no releases") }
   listed
 }
 
@@ -169,7 +172,7 @@ fn finish(exit_code: u8, message: Str) -> u8 {
 
 fn main() -> u8 {
   // Apart from --help, 0 means that there was a release, and that none of them needs review.
-  claim result != 0 or run never called or any read_releases(_) returned listed {
+  claim result != 0 or cli.read failed _ or any read_releases(_) returned listed {
     not listed.is_empty() and any migrate(migrated, _, _, _) returned migration {
       identical(migrated, listed) and migration.reviews.is_empty()
     }

@@ -45,7 +45,7 @@ test "the example, from a file or standard input, and to a file or standard outp
 test "the exit code is 0 when nothing needs review" with scenarios {
   with_tool(() => {
     expect run_command("-a table clear").exit_code == 0
-    expect run_command("-a table").exit_code == 0
+    expect run_command("-a table", input: clear_release).exit_code == 0
     expect run_command("-a table clear --max-options 1").stdout.contains("too_many_options")
   })
 }
@@ -950,6 +950,11 @@ fn check_registry(listings: [Listing]) {
   with_tool(() => {
     result =
       run_command("-a table", input: listings.map(listing => "\{{listing.fields()}}\n").join(""))
+    if listings.is_empty() {
+      expect result == refused("standard input: no releases")
+      return
+    }
+
     expect result.stdout == model_report(listings)
     expect result.exit_code
       == if listings.any(listing => model_problem(listing, listings) != "") { 1 } else { 0 }
