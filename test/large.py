@@ -79,6 +79,16 @@ assert reason(convert_one("Far Apart")) == "ambiguous_name"
 report = convert_one("L1" + " " * 10_000_000 + "and L2")
 assert report["records"][0]["all_of"] == ["L1", "L2"]
 
+# A slip in the last of those rows is found too.
+with open("table") as table:
+    rows = table.read()
+for row, fault in [("Name,Exception,License", "on line 51004"), ("Late,l999,", '"L999" and "l999"')]:
+    with open("faulty", "w") as faulty:
+        faulty.write(rows + row)
+    command = [os.environ["PROGRAM"], "--aliases", "faulty"]
+    run = subprocess.run(command, input="", capture_output=True, text=True, timeout=60)
+    assert run.returncode == 2 and fault in run.stderr, run.stderr
+
 # Each of many releases in review keeps its own text.
 unclear = [{"package": "p", "version": str(n), "license": f"Mine {n}"} for n in range(20_000)]
 report = convert(unclear)

@@ -38,6 +38,15 @@ report = json.loads(run(0, "--decisions", "decisions"))
 assert [len(entries) for entries in report.values()] == [100_000, 0, 0, 1_000_000, 0]
 assert report["decided"][-1] == {"package": "p99999", "version": "9", "text": "BSD", "lines": [100_000]}
 
+# A report of a million lines can be replaced. A long file is kept even if only its last line is a record.
+run(0, "--decisions", "decisions", "--out", "report")
+run(1, "--worksheet", "--out", "report")
+with open("report", "a") as file:
+    file.write('{"package":"p","version":"1"}')
+size = os.path.getsize("report")
+run(2, "--out", "report")
+assert os.path.getsize("report") == size
+
 # One package, with a decision for all its versions, and one for each that also covers the first.
 versions = [str(n) for n in range(100_000)]
 save("old", ({"package": "p", "version": version, "license": "BSD"} for version in versions))
