@@ -68,6 +68,7 @@ fn holds_old_record(out: Path?) -> Bool {
 }
 
 fn open_input(file: cli.File, out: Path?) -> io.Reader {
+  // The output is looked up first, so that a failure there is blamed on --out and not on the input.
   if out is some(path) and stat_output(path) is not none and io.is_same_file(path, file.path()) {
     fail Failure.bad_input(overwrites_input)
   }
