@@ -221,19 +221,9 @@ test "a damaged decision never crashes the program" (position: u8, new_byte: u8?
 
 // The cases that came with the ticket on decisions.
 
-const reviewers_table = """
-  name,license,exception
-  Expat,MIT,
-  Apache 2,Apache-2.0,
-  zlib License,Zlib,
-  GPL 2,GPL-2.0-only,
-  Classpath exception,,Classpath-exception-2.0
-  BSD,BSD-2-Clause,
-  BSD,BSD-3-Clause,
-  """
-
 fn as_lines(lines: [Str]) -> Text { lines.map(line => "{line}\n").join("") }
 
+// Runs the command on the example's table and any `more_rows`, and compares all that it prints.
 fn check_case(
   options: Str,
   decided: [Str] = [],
@@ -241,10 +231,10 @@ fn check_case(
   exit_code: Int = 0,
   output: [Str] = [],
   error_has: Str = "",
-  alias_table: Str = reviewers_table,
+  more_rows: Str = "",
 ) {
   with_tool(() => {
-    write_file("table", alias_table)
+    write_file("table", example_aliases + more_rows)
     write_file("decided", as_lines(decided))
     result = run_command("--aliases table {options}", input: as_lines(input))
     expect result.stdout == as_lines(output)
@@ -470,7 +460,6 @@ test "a misspelled field is refused" with scenarios {
 
 // The cases that came with the ticket on slashes.
 
-const slash_table = reviewers_table + "\nGPL 2 or later,GPL-2.0-or-later,"
 const mixed_message = "`and` and `or` are mixed without parentheses"
 const malformed_message = "a name, an `and`, an `or` or a parenthesis is missing"
 
@@ -492,7 +481,6 @@ test "a choice with a slash is grouped with the same choice in words" with scena
       `  "review": []`,
       `}`,
     ],
-    alias_table: slash_table,
   )
 }
 
@@ -517,7 +505,6 @@ test "without the option, a slash is part of a name" with scenarios {
       `  ]`,
       `}`,
     ],
-    alias_table: slash_table,
   )
 }
 
@@ -547,7 +534,6 @@ test "a slash follows the rules of or" with scenarios {
       `  "review": []`,
       `}`,
     ],
-    alias_table: slash_table,
   )
 }
 
@@ -572,7 +558,6 @@ test "a slash is read in a folder and in parentheses" with scenarios {
       `  "review": []`,
       `}`,
     ],
-    alias_table: slash_table,
   )
 }
 
@@ -614,7 +599,6 @@ test "a slash has the faults of or, and a review keeps the author's text" with s
       `  ]`,
       `}`,
     ],
-    alias_table: slash_table,
   )
 }
 
@@ -631,7 +615,6 @@ test "the worksheet leaves out a slash that can be read, and keeps the others as
     output: [
       `{"package":"moss","versions":["1","2"],"folder":"compat","text":"MIT / BSD","means":null}`,
     ],
-    alias_table: slash_table,
   )
 }
 
@@ -664,19 +647,10 @@ test "a meaning may have a slash, and a decision's text still has to match exact
       `  ]`,
       `}`,
     ],
-    alias_table: slash_table,
   )
 }
 
 // The cases that came with the ticket on slips in the inputs.
-
-const short_table = """
-  name,license,exception
-  Expat,MIT,
-  GPL 2,GPL-2.0-only,
-  Classpath exception,,Classpath-exception-2.0
-
-  """
 
 // A slip stops the run with any options, and nothing is written.
 fn check_slip(arguments: Str, input: Str, message: Str) {
@@ -690,9 +664,9 @@ fn check_slip(arguments: Str, input: Str, message: Str) {
   expect read_file("report") == "earlier" and read_file("new") is none
 }
 
-// The table is refused whether or not a release uses the faulty rows.
+// The table is refused whether or not a release uses the faulty rows, which begin on line 15.
 fn check_bad_rows(rows: Str, license: Str, reason: Str) {
-  write_file("table", short_table + rows)
+  write_file("table", example_aliases + rows)
   for text in [license, "GPL 2"] {
     release = `{"package":"fern","version":"1","license":"` + text + `"}` + "\n"
     check_slip("--aliases table", release, "table: {reason}")
@@ -704,13 +678,13 @@ test "two tables that were joined are refused" with scenarios {
     check_bad_rows(
       "name,license,exception\nISC License,ISC,\n",
       "MIT or LICENSE",
-      "a second header, as if two tables were joined, on line 5",
+      "a second header, as if two tables were joined, on line 15",
     )
 
     check_bad_rows(
       "Apache 2,Apache-2.0,\n\u{feff}Name,Exception,License\nLLVM,LLVM-exception,\n",
       "MIT or LLVM",
-      "a second header, as if two tables were joined, on line 6",
+      "a second header, as if two tables were joined, on line 16",
     )
   })
 }
@@ -743,14 +717,14 @@ test "a name may be a column's, or an ambiguous id, and the last row needs no ne
       `  ]`,
       `}`,
     ],
-    alias_table: short_table + odd_rows,
+    more_rows: odd_rows,
   )
 }
 
 test "old records that are piped in aren't overwritten" with scenarios {
   with_tool(() => {
     records = as_lines(odd_releases)
-    write_file("table", short_table + odd_rows)
+    write_file("table", example_aliases + odd_rows)
     write_file("old", records)
     expect run_command("--aliases table --out old", input: records)
       == refused("--out would overwrite old records")
@@ -846,7 +820,7 @@ test "a table that contradicts itself about an id is refused" with scenarios {
 
 test "a dash isn't an id" with scenarios {
   with_tool(() => {
-    reason = "needs a letter or a digit, or else an empty cell for none, on line 5"
+    reason = "needs a letter or a digit, or else an empty cell for none, on line 15"
     check_bad_rows("X11,MIT,-\n", "X11", "exception: {reason}")
     check_bad_rows("PD,-,\n", "PD", "license: {reason}")
   })
@@ -855,7 +829,6 @@ test "a dash isn't an id" with scenarios {
 test "input with no releases is refused" with scenarios {
   with_tool(() => {
     nothing = each("", "\n  \n", "\u{feff}", "\u{feff}\r\n\t")
-    write_file("table", short_table)
     write_file("old", nothing)
     check_slip("--aliases table", nothing, "standard input: no releases")
     check_slip("--aliases table old", clear_release, "old: no releases")
