@@ -11,7 +11,7 @@ fn refusal(text: Str) -> Text {
   "accepted"
 }
 
-test "case and spacing don't matter, and nothing else is overlooked" {
+test "a name matches whatever its case and spacing, but with no other difference" {
   rows = `"Apache License, v2 (ASL)", Apache-2.0 ,`
   expect look_up(rows, " apache  LICENSE, v2( asl )") == [:license(license("Apache-2.0"))]
   expect look_up(rows, each("Apache License v2 (ASL)", "Apache License, v2", "Apache-2.0+")) == []
@@ -56,7 +56,7 @@ test "a faulty table is refused" {
   expect refusal("") == "name: there's no column with this name, on line 1"
 }
 
-test "an exception has one spelling too, and a row can contradict itself" {
+test "an exception's id has one spelling, and one row can't use an id in both roles" {
   expect refusal("name,license,exception\nClasspath,,CE\nGPLv2+CE,GPL-2.0,ce")
     == `an id is spelled in two ways: "CE" and "ce"`
   expect refusal("name,license,exception\nBoth,MIT,MIT")

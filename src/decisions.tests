@@ -23,7 +23,7 @@ test "a line that means null is undecided" {
   expect read_fields(about_moss + `,"means":null`) is none
 }
 
-test "an invalid line is refused, even if it's undecided" {
+test "an invalid line of decisions is refused, even if it's undecided" {
   fields = each(
     about_moss + `,"foldr":"compat"`,
     about_moss + `,"text":"GPL"`,

@@ -27,7 +27,7 @@ test "a license with an exception doesn't stand in for the bare license" {
   expect labels(options_of(terms, 100)) == [["GPL", "GPL WITH Classpath"]]
 }
 
-test "the limit allows exactly that many options" {
+test "the limit on options allows exactly that many" {
   expect options_of(:all(independent_choices(3)), 8).size == 8
   expect options_of(:all(independent_choices(3)), 7) fails TooManyOptions {}
   expect options_of(:all(independent_choices(60)), 100) fails TooManyOptions {}

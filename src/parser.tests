@@ -20,7 +20,7 @@ test "a run of one operator needs no parentheses" {
   expect parsed("MIT and ((Zlib)) and Apache-2.0") == :all(parts)
 }
 
-test "and and or can't be mixed without parentheses" {
+test "`and` and `or` can't be mixed without parentheses" {
   text = each("MIT or Zlib and GPL 2", "MIT AND Zlib OR GPL 2", "MIT or (MIT or Zlib and GPL 2)")
   expect reasons(text) == [:mixed_and_or]
 }
@@ -91,6 +91,6 @@ test "no jumble of up to five pieces loses or moves a name" {
   check_jumbles([], 5, aliases.read(alias_csv))
 }
 
-test "no longer jumble does either" (pieces: List<Piece>) {
+test "no jumble of any length loses or moves a name" (pieces: List<Piece>) {
   check_jumble(pieces, aliases.read(alias_csv))
 }

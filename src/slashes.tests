@@ -78,7 +78,7 @@ test "any jumble of up to four pieces gets the same verdict with a slash for its
   }
 }
 
-test "the option changes nothing for a release that has no slash" (
+test "--slash-is-or changes nothing for a release that has no slash" (
   own: Phrase,
   folder: Text,
   means: Phrase,
@@ -89,7 +89,7 @@ test "the option changes nothing for a release that has no slash" (
     == converted(own.written(), text, means.written(), aliases.read(rows))
 }
 
-test "nor for any jumble of up to four pieces" {
+test "--slash-is-or changes nothing for any jumble of up to four pieces that has no slash" {
   without = aliases.read("{alias_csv}\n{slash_rows}")
   with_option = aliases.read("{alias_csv}\n{slash_rows}", slash_is_or: true)
   for text in jumbles(each(0..=4)) {

@@ -89,7 +89,7 @@ test "a slash between licenses may be read as or" {
   expect slashed(each("/", "MIT/", "/MIT", "MIT//Zlib", "MIT and/or Zlib")) == "malformed"
 }
 
-test "nothing else is taken for a slash" {
+test "no character that looks like a slash is taken for one" {
   text = "MIT " + each("\\", "|", "\u{ff0f}", "\u{2044}", "\u{2215}") + " Zlib"
   expect slashed(text) == "unknown_name <{text}>"
 }
@@ -113,7 +113,7 @@ test "in a name, a slash and an or don't stand for each other" {
   expect slashed("MIT or Zlib", "MIT/Zlib,Custom,") == "MIT | Zlib"
 }
 
-test "a choice that's refused with or is refused with a slash" {
+test "a choice that's refused with `or` is refused with a slash" {
   rows = "MIT/X11,MIT,\nMIT or Zlib,Custom,\nMIT/X11 or LLVM-1,Custom,\nOld,LLVM-1,"
   expect slashed(each("MIT/Zlib", "MIT/X11/(MIT/Zlib)", "MIT/X11/LLVM-1"), rows)
     == "ambiguous_wording"

@@ -27,7 +27,7 @@ test "the question with the most versions is first, and ties go by first appeara
   ]) == ["a - : 2,1", "b - Mine or Yours: 1", "b z BSD: 1", "b a BSD: 1", "a - BSD: 3"]
 }
 
-test "nothing is asked that a decision couldn't help" {
+test "the worksheet asks nothing that a decision couldn't help" {
   expect outline([release("a", "1", "BSD"), release("a", "1", "Mine")]).is_empty()
   expect asked_of([release("a", "1", "MIT or Zlib")], 1).is_empty()
 }
