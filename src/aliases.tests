@@ -42,6 +42,22 @@ test "a spreadsheet's empty rows and extra columns are skipped" {
   expect known.meanings(words.split("Expat")) == [:license(license("MIT"))]
 }
 
+test "two extra columns with one name are refused, and so is a row that has only a note" {
+  expect refusal("name,license,exception,note,note\nExpat,MIT,,a,b")
+    == "two columns have the same name, on line 1"
+  expect refusal("name,license,exception,note\n,,,asked legal")
+    == "name: needs a word besides `and`, `or` and `with`, on line 2"
+}
+
+test "a second header is named first, then a faulty row, and then ids that disagree" {
+  disagreeing = "name,license,exception\nExpat,MIT,\nMIT style,mit,\n"
+  expect refusal(disagreeing) == `an id is spelled in two ways: "MIT" and "mit"`
+  expect refusal(disagreeing + "Other,?,\n")
+    == "license: must be one id, made of letters, digits and the marks (.-+:), on line 4"
+  expect refusal(disagreeing + "Other,?,\nname,license,exception")
+    == "a second header, as if two tables were joined, on line 5"
+}
+
 test "a faulty table is refused" {
   expect refusal("name,license,exception\nDual,MIT OR ISC,")
     == "license: must be one id, made of letters, digits and the marks (.-+:), on line 2"

@@ -30,7 +30,7 @@ pub fn refused(message: Str) -> CommandResult {
   CommandResult { exit_code: 2, stderr: "license-choices: {message}\n" }
 }
 
-fn as_lines(lines: [Str]) -> Text { lines.map(line => "{line}\n").join("") }
+pub fn as_lines(lines: [Str]) -> Text { lines.map(line => "{line}\n").join("") }
 
 // Runs the command on the example's table and any `more_rows`, and compares all that it prints.
 pub fn check_case(
@@ -78,5 +78,14 @@ test "the exit code is 0 when nothing needs review" with scenarios {
     expect run_command("-a table clear").exit_code == 0
     expect run_command("-a table", input: clear_release).exit_code == 0
     expect run_command("-a table clear --max-options 1").stdout.contains("too_many_options")
+  })
+}
+
+test "a flag may be repeated, but an option that takes a value may not" with scenarios {
+  with_tool(() => {
+    flag = each("--worksheet", "--slash-is-or")
+    expect run_command("-a table old {flag} {flag}") == run_command("-a table old {flag}")
+    expect run_command("-a table old --max-options 9 --max-options 9")
+      == refused("--max-options was given twice (see --help)")
   })
 }

@@ -160,6 +160,40 @@ test "decisions have to agree with each other and with the author" with scenario
   )
 }
 
+test "too many options to compare is listed last, and an empty folder isn't a null one"
+    with scenarios {
+  check_case(
+    "--max-options 1 --decisions decided",
+    decided: [
+      `{"package":"yew","versions":["1"],"text":"MIT or Zlib","means":"MIT"}`,
+      `{"package":"yew","versions":["2"],"folder":null,"text":"BSD","means":"BSD-2-Clause","note":{"see":["COPYING"]}}`,
+      `{"package":"yew","versions":["2"],"folder":"","text":"BSD","means":"MIT"}`,
+    ],
+    input: [
+      `{"package":"yew","version":"1","license":"MIT or Zlib","folders":{"docs":""}}`,
+      `{"package":"yew","version":"2","license":"BSD"}`,
+    ],
+    exit_code: 1,
+    output: [
+      `{`,
+      `  "records": [`,
+      `    {"package":"yew","versions":["2"],"all_of":["BSD-2-Clause"]}`,
+      `  ],`,
+      `  "lost": [],`,
+      `  "review": [`,
+      `    {"package":"yew","version":"1","license":"MIT or Zlib","folders":{"docs":""},"problems":[{"reason":"no_declaration","folder":"docs","message":"no license is declared"},{"reason":"too_many_options","message":"there are more options to work through than --max-options allows"}]}`,
+      `  ],`,
+      `  "decided": [`,
+      `    {"package":"yew","version":"2","text":"BSD","lines":[2]}`,
+      `  ],`,
+      `  "unused": [`,
+      `    {"line":3,"versions":["2"]}`,
+      `  ]`,
+      `}`,
+    ],
+  )
+}
+
 test "an unused decision is listed, and doesn't affect the exit code" with scenarios {
   with_tool(() => {
     result = run_command("-a table clear --decisions decided")
@@ -202,6 +236,11 @@ test "a bad decision is named by its line, and nothing is written" with scenario
     check_bad_decision(
       example_decision.replace("folder", "foldr"),
       `"foldr": foldr isn't allowed here. Did you mean folder?`,
+    )
+
+    check_bad_decision(
+      example_decision.replace(`"means"`, `"note":{"a":1,"a":2},"means"`),
+      "has a duplicate key in an object",
     )
 
     expect run_command("-a table old --decisions nowhere")

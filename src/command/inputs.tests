@@ -1,8 +1,8 @@
 // Input files that are unusual, bad, empty or damaged.
 import server/scenarios { read_file, run_command, write_file }
 import ../main {
-  check_refused, clear_release, example_aliases, example_decision, example_releases, example_report,
-  refused, with_tool,
+  check_case, check_refused, clear_release, example_aliases, example_decision, example_releases,
+  example_report, refused, with_tool,
 }
 
 test "files from a spreadsheet or from Windows are read" with scenarios {
@@ -25,6 +25,19 @@ test "a bad or missing file of releases is named, and leaves the earlier report 
     expect run_command("-a table -o report nowhere") == refused("nowhere: no such file or folder")
     expect read_file("report") == "earlier"
   })
+}
+
+test "a record with a misspelled field stops the run" with scenarios {
+  check_case(
+    "",
+    input: [
+      `{"package":"ash","version":"1","license":"MIT"}`,
+      "",
+      `{"package":"ash","version":"2","license":"MIT","folder":{"vendor":"GPL 2"}}`,
+    ],
+    exit_code: 2,
+    error_has: "line 3",
+  )
 }
 
 test "input with no releases is refused" with scenarios {

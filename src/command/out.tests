@@ -12,6 +12,8 @@ test "--out never overwrites an input" with scenarios {
   with_tool(() => {
     expect run_command("-a table old -o ./old") == refused("--out would overwrite an input")
     expect run_command("-a table old -o table") == refused("--out would overwrite an input")
+    expect run_command("--aliases table --out ./table", input: clear_release)
+      == refused("--out would overwrite an input")
     expect run_command("-a table old --decisions decided -o ./decided")
       == refused("--out would overwrite an input")
     expect read_file("old") == example_releases and read_file("table") == example_aliases

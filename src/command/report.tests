@@ -1,8 +1,108 @@
-// The report, against a model of the whole command. That covers the reading and writing, which the
-// claims don't.
+// The report that the command writes for a registry.
 import server/scenarios { run_command }
-import ../main { refused, with_tool }
+import ../main { check_case, refused, with_tool }
 import ../problems { Reason }
+
+test "a package's releases are grouped in the order listed, until a change or a review"
+    with scenarios {
+  check_case(
+    "",
+    input: [
+      `{"package":"ash","version":"10","license":"MIT"}`,
+      `{"package":"box","version":"1","license":"Zlib"}`,
+      `{"package":"ash","version":"9","license":"Expat or (MIT and Zlib)"}`,
+      `{"package":"ash","version":"2","license":"MIT or (Zlib and GPL 2)"}`,
+      `{"package":"ash","version":"3","license":"MIT"}`,
+      `{"package":"box","version":"2","license":" "}`,
+      `{"package":"box","version":"3","license":"Zlib"}`,
+    ],
+    exit_code: 1,
+    output: [
+      `{`,
+      `  "records": [`,
+      `    {"package":"ash","versions":["10","9"],"all_of":["MIT"]},`,
+      `    {"package":"box","versions":["1"],"all_of":["Zlib"]},`,
+      `    {"package":"ash","versions":["2"],"all_of":["MIT"]},`,
+      `    {"package":"ash","versions":["3"],"all_of":["MIT"]},`,
+      `    {"package":"box","versions":["3"],"all_of":["Zlib"]}`,
+      `  ],`,
+      `  "lost": [`,
+      `    {"package":"ash","versions":["2"],"options":[["GPL-2.0-only","Zlib"]]}`,
+      `  ],`,
+      `  "review": [`,
+      `    {"package":"box","version":"2","license":" ","problems":[{"reason":"no_declaration","message":"no license is declared"}]}`,
+      `  ]`,
+      `}`,
+    ],
+    error_has: "converted 6 releases into 5 records (1 with lost options); 1 release for review",
+  )
+}
+
+const misplaced_message = "`with` has to join one license to one exception"
+
+test "an exception stays with its license, and wording with two readings goes to review"
+    with scenarios {
+  check_case(
+    "",
+    input: [
+      `{"package":"elm","version":"1","license":"(MIT or GPL 2) with Classpath exception"}`,
+      `{"package":"elm","version":"2","license":"MIT and Classpath exception"}`,
+      `{"package":"elm","version":"3","license":"GPL 2 with Classpath exception","folders":{".":"GPL 2"}}`,
+      `{"package":"elm","version":"4","license":"MIT or Apache 2"}`,
+      `{"package":"elm","version":"5","license":"Apache 2 or MIT or (Zlib and GPL 2)"}`,
+    ],
+    exit_code: 1,
+    output: [
+      `{`,
+      `  "records": [`,
+      `    {"package":"elm","versions":["3"],"all_of":["GPL-2.0-only","GPL-2.0-only WITH Classpath-exception-2.0"]},`,
+      `    {"package":"elm","versions":["5"],"any_of":["Apache-2.0","MIT"]}`,
+      `  ],`,
+      `  "lost": [`,
+      `    {"package":"elm","versions":["5"],"options":[["GPL-2.0-only","Zlib"]]}`,
+      `  ],`,
+      `  "review": [`,
+      `    {"package":"elm","version":"1","license":"(MIT or GPL 2) with Classpath exception","problems":[{"reason":"misplaced_exception","message":"`
+        + misplaced_message
+        + `"}]},`,
+      `    {"package":"elm","version":"2","license":"MIT and Classpath exception","problems":[{"reason":"misplaced_exception","name":"Classpath exception","message":"`
+        + misplaced_message
+        + `"}]},`,
+      `    {"package":"elm","version":"4","license":"MIT or Apache 2","problems":[{"reason":"ambiguous_wording","message":"the words can be split into known names in more than one way"}]}`,
+      `  ]`,
+      `}`,
+    ],
+    more_rows: "MIT or Apache 2,Dual-1.0,\n",
+  )
+}
+
+test "--max-options counts the options of a release together with its folders" with scenarios {
+  check_case(
+    "--max-options 3",
+    input: [
+      `{"package":"fir","version":"1","license":"MIT or Zlib or GPL 2"}`,
+      `{"package":"fir","version":"2","license":"MIT or GPL 2","folders":{"vendor":"Zlib or Apache 2"}}`,
+      `{"package":"fir","version":"3","license":"MIT or GPL 2","folders":{"vendor":"Zlib or Apache 2","core":"MIT"}}`,
+    ],
+    exit_code: 1,
+    output: [
+      `{`,
+      `  "records": [`,
+      `    {"package":"fir","versions":["1"],"any_of":["GPL-2.0-only","MIT","Zlib"]},`,
+      `    {"package":"fir","versions":["3"],"all_of":["Apache-2.0","MIT"]}`,
+      `  ],`,
+      `  "lost": [`,
+      `    {"package":"fir","versions":["3"],"options":[["MIT","Zlib"]]}`,
+      `  ],`,
+      `  "review": [`,
+      `    {"package":"fir","version":"2","license":"MIT or GPL 2","folders":{"vendor":"Zlib or Apache 2"},"problems":[{"reason":"too_many_options","message":"there are more options to work through than --max-options allows"}]}`,
+      `  ]`,
+      `}`,
+    ],
+  )
+}
+
+// A model of the whole command, which covers the reading and writing that the claims don't.
 
 type Package = a | b
 

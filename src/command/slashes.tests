@@ -100,6 +100,33 @@ test "a slash is read in a folder and in parentheses" with scenarios {
   )
 }
 
+test "a name may have a slash, unless its parts are names too" with scenarios {
+  check_case(
+    "--slash-is-or",
+    input: [
+      `{"package":"ivy","version":"1","license":"mit / x11"}`,
+      `{"package":"ivy","version":"2","license":"MIT/X11/Apache 2"}`,
+      `{"package":"ivy","version":"3","license":"MIT/Zlib"}`,
+      `{"package":"ivy","version":"4","license":"GPL 2/later"}`,
+    ],
+    exit_code: 1,
+    output: [
+      `{`,
+      `  "records": [`,
+      `    {"package":"ivy","versions":["1"],"all_of":["MIT"]},`,
+      `    {"package":"ivy","versions":["2"],"any_of":["Apache-2.0","MIT"]}`,
+      `  ],`,
+      `  "lost": [],`,
+      `  "review": [`,
+      `    {"package":"ivy","version":"3","license":"MIT/Zlib","problems":[{"reason":"ambiguous_wording","message":"the words can be split into known names in more than one way"}]},`,
+      `    {"package":"ivy","version":"4","license":"GPL 2/later","problems":[{"reason":"unknown_name","name":"later","message":"the alias table doesn't have this name"}]}`,
+      `  ]`,
+      `}`,
+    ],
+    more_rows: "MIT/X11,MIT,\nMIT/Zlib,Dual-1.0,\n",
+  )
+}
+
 const mixed_message = "`and` and `or` are mixed without parentheses"
 const malformed_message = "a name, an `and`, an `or` or a parenthesis is missing"
 

@@ -1,6 +1,6 @@
 // Which alias tables the command accepts, and what it says of the others.
 import server/scenarios { read_file, run_command, write_file }
-import ../main { check_case, check_refused, example_aliases, refused, with_tool }
+import ../main { as_lines, check_case, check_refused, example_aliases, refused, with_tool }
 
 test "a bad or missing table is named, and leaves the earlier report alone" with scenarios {
   with_tool(() => {
@@ -72,6 +72,31 @@ test "a table that contradicts itself about an id is refused" with scenarios {
       "Expat and MIT style",
       `an id is spelled in two ways: "MIT" and "mit"`,
     )
+  })
+}
+
+test "a spreadsheet's table may have its columns in any order, and a column of notes"
+    with scenarios {
+  with_tool(() => {
+    rows = [
+      "\u{feff}license,note,exception,name",
+      "MIT,asked legal,,Expat",
+      ",,,",
+      ` Apache-2.0 ,,,"Apache License, Version 2.0"`,
+      ",,,Public Domain",
+    ]
+
+    write_file("table", rows.join("\r\n") + "\r\n")
+    input = as_lines([
+      `{"package":"oak","version":"1","license":"apache  license, VERSION 2.0 or Expat"}`,
+      `{"package":"oak","version":"2","license":"Expat or (MIT and Public Domain)"}`,
+    ])
+
+    result = run_command("--aliases table --worksheet --worksheet", input: input)
+    expect result.exit_code == 1
+    expect result.stdout == as_lines([
+      `{"package":"oak","versions":["2"],"text":"Expat or (MIT and Public Domain)","means":null}`,
+    ])
   })
 }
 
