@@ -1,9 +1,11 @@
 // Converts all the releases, and groups those whose terms haven't changed.
 import ./aliases { Aliases }
 import ./choice { Choice }
+import ./conversion { Verdict, convert }
+import ./decided { Decided, decided_in }
 import ./decisions { Decisions }
 import ./problems { Problem }
-import ./releases { Decided, Release, Verdict, convert }
+import ./releases { Release }
 
 // Successive releases of one package that offer the same options.
 pub data Group { package: Text, versions: List<Text>, choice: Choice }
@@ -134,7 +136,7 @@ pub fn migrate(
   claim every release in releases {
     if times_listed(releases, release.package, release.version) == 1
         and convert(release, aliases, decisions, max_options) is :converted(_) {
-      every entry in release.decided(aliases, decisions) { result.decided.has(entry) }
+      every entry in decided_in(release, aliases, decisions) { result.decided.has(entry) }
     }
   }
 
@@ -176,7 +178,7 @@ pub fn migrate(
     invariant every done in releases[..at] {
       if times_listed(releases, done.package, done.version) == 1
           and convert(done, aliases, decisions, max_options) is :converted(_) {
-        every entry in done.decided(aliases, decisions) { migration.decided.has(entry) }
+        every entry in decided_in(done, aliases, decisions) { migration.decided.has(entry) }
       }
     }
 
@@ -184,7 +186,7 @@ pub fn migrate(
     if listings.get((release.package, release.version)) == 1 {
       verdict = convert(release, aliases, decisions, max_options)
       if verdict is :converted(_) {
-        migration.decided.append(release.decided(aliases, decisions))
+        migration.decided.append(decided_in(release, aliases, decisions))
       }
 
       migration.add(release, verdict)

@@ -1,10 +1,11 @@
 // A model of settling, written from the ticket, for small registries with a few decisions.
 import json
 import ./aliases
+import ./decided { Decided }
 import ./decisions { Decisions, Subject, Unused }
 import ./migration { Migration, migrate }
 import ./problems { Problem, Reason }
-import ./releases { Decided, Release }
+import ./releases { Release }
 import ./samples { alias_csv }
 import ./worksheet { Question }
 

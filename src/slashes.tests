@@ -1,8 +1,10 @@
 // The two rules of --slash-is-or, each tested by comparing two conversions.
 import json
 import ./aliases { Aliases }
+import ./conversion { Verdict, convert }
+import ./decided { Decided, decided_in }
 import ./decisions { Decisions }
-import ./releases { Decided, Release, Verdict, convert }
+import ./releases { Release }
 import ./samples { Phrase, alias_csv }
 
 // Converts a release that has these declarations, and a folder that only a decision can settle.
@@ -13,7 +15,7 @@ fn converted(own: Str, folder: Str, means: Str, known: Aliases) -> (Verdict, Lis
     `{"package":"p","versions":["1"],"folder":"b","text":"BSD","means":` + json.quote(means) + "}"
   var recorded = Decisions()
   recorded.add(decisions.read(line, 1, known) else panic("the line has a meaning"))
-  (convert(release, known, recorded, 100), release.decided(known, recorded))
+  (convert(release, known, recorded, 100), decided_in(release, known, recorded))
 }
 
 table Choosing | text: Str {
