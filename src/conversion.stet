@@ -6,23 +6,23 @@ import ./grammar { says_only }
 import ./names { Declaration }
 import ./options { Option, covers_one }
 import ./problems { Problem }
-import ./releases { Declared, Parsed, Release }
-import ./settling { is_decided, parts_of }
+import ./releases { Declared, Release }
+import ./settling { Settled, is_decided, settle_each }
 import ./terms { Terms, satisfies }
 
 pub type Verdict = converted(Choice) | review(List<Problem>)
 
-spec fn meets_all(accepted: Option, parts: [Parsed]) -> Bool {
+spec fn meets_all(accepted: Option, parts: [Settled]) -> Bool {
   every part in parts { part is :clear(terms) and satisfies(accepted, terms) }
 }
 
-spec fn loses_only_if_needed(choice: Choice, parts: [Parsed]) -> Bool {
+spec fn loses_only_if_needed(choice: Choice, parts: [Settled]) -> Bool {
   choice.lost.is_empty() or every record: Record {
     any accepted: Option { allows(record, accepted) != meets_all(accepted, parts) }
   }
 }
 
-spec fn keeps_the_easiest(record: Record, parts: [Parsed]) -> Bool {
+spec fn keeps_the_easiest(record: Record, parts: [Settled]) -> Bool {
   every accepted: Option {
     if meets_all(accepted, parts) {
       (if accepted is [license] { allows(record, [license]) })
@@ -31,7 +31,7 @@ spec fn keeps_the_easiest(record: Record, parts: [Parsed]) -> Bool {
   }
 }
 
-fn decide(parts: [Parsed], max_options: Int) -> Verdict {
+fn decide(parts: [Settled], max_options: Int) -> Verdict {
   claim if result is :converted(_) { parts.all(part => part is :clear(_)) }
   claim if result is :converted(choice) {
     every accepted: Option {
@@ -135,7 +135,7 @@ pub fn convert(
     }
   }
 
-  spec parts = parts_of(release, aliases, decisions, max_options)
+  spec parts = settle_each(release, aliases, decisions, max_options)
 
   // The new record and the lost options together are exactly what the declarations offered, and
   // no option is in both.
@@ -168,5 +168,5 @@ pub fn convert(
     every problem in problems { problem.reason is :conflicting_decision | :too_many_options }
   }
 
-  decide(parts_of(release, aliases, decisions, max_options), max_options)
+  decide(settle_each(release, aliases, decisions, max_options), max_options)
 }

@@ -29,7 +29,7 @@ pub fn is_record(line: [u8]) -> Bool {
 
 // A release's own declaration has no folder.
 pub data Declared { folder: Text?, text: Text }
-pub type Parsed = clear(Terms) | unclear(List<Problem>) | too_large_to_compare
+pub type Parsed = clear(Terms) | unclear(List<Problem>)
 
 // A user takes the whole release, so an override adds to the release's own declaration, which
 // still covers the files outside that folder.

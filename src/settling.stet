@@ -7,13 +7,23 @@ import ./problems { Problem }
 import ./releases { Declared, Parsed, Release }
 import ./terms { Terms, satisfies }
 
+// What a declaration comes to once its decisions are counted. A conflict makes it `unclear`.
+pub type Settled = clear(Terms) | unclear(List<Problem>) | too_large_to_compare
+
+spec fn is_as_parsed(settled: Settled, parsed: Parsed) -> Bool {
+  match parsed {
+    :clear(terms) => settled == :clear(terms)
+    :unclear(problems) => settled == :unclear(problems)
+  }
+}
+
 spec fn mean_the_same(first: Terms, second: Terms) -> Bool {
   every accepted: Option { satisfies(accepted, first) == satisfies(accepted, second) }
 }
 
-fn settle(declared: Declared, rulings: [Ruling], aliases: Aliases, max_options: Int) -> Parsed {
+fn settle(declared: Declared, rulings: [Ruling], aliases: Aliases, max_options: Int) -> Settled {
   // A declaration that no decision covers is read as if there were none.
-  claim if rulings.is_empty() { result == declared.parsed(aliases) }
+  claim if rulings.is_empty() { is_as_parsed(result, declared.parsed(aliases)) }
 
   // A decision never overrides the author's readable words or another decision.
   claim if result is :clear(terms) {
@@ -32,7 +42,13 @@ fn settle(declared: Declared, rulings: [Ruling], aliases: Aliases, max_options: 
   }
 
   own = declared.parsed(aliases)
-  if rulings.is_empty() { return own }
+  if rulings.is_empty() {
+    return match take own {
+      :clear(terms) => :clear(terms)
+      :unclear(problems) => :unclear(problems)
+    }
+  }
+
   var readings = rulings.map(ruling => ruling.means)
   if own is :clear(terms) { readings.insert(0, terms) }
   agree = all_agree(readings, max_options) catch _ { return :too_large_to_compare }
@@ -41,16 +57,16 @@ fn settle(declared: Declared, rulings: [Ruling], aliases: Aliases, max_options: 
   :unclear([Problem { reason: :conflicting_decision, folder: declared.folder, lines }])
 }
 
-pub fn parts_of(
+pub fn settle_each(
   release: Release,
   aliases: Aliases,
   decisions: Decisions,
   max_options: Int,
-) -> List<Parsed> {
+) -> List<Settled> {
   // A decision has no effect on a declaration that it doesn't cover.
   claim result.size == release.declarations().size
     and every at, declared in release.declarations() {
-      result[at] == declared.parsed(aliases)
+      is_as_parsed(result[at], declared.parsed(aliases))
         or any decision in decisions.listed { decision.covers(release, declared) }
     }
 
