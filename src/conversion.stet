@@ -81,13 +81,21 @@ fn decide(parts: [Settled], max_options: Int) -> Verdict {
   :converted(chosen)
 }
 
-// The words have just one meaning, and whatever meets the record meets that.
-spec fn keeps_within(record: Record, text: Declaration) -> Bool {
-  any terms: Terms {
-    says_only(text, terms) and every accepted: Option {
-      if allows(record, accepted) { satisfies(accepted, terms) }
-    }
-  }
+// The author's words are readable and have just one meaning, and whatever meets the record meets
+// that. Only words that can't be read, and that a decision covers, are let off.
+spec fn keeps_within(
+  record: Record,
+  release: Release,
+  declared: Declared,
+  aliases: Aliases,
+  decisions: Decisions,
+) -> Bool {
+  is_decided(release, declared, aliases, decisions)
+    or (declared.parsed(aliases) is :clear(terms)
+      and says_only(Declaration(declared.text, aliases), terms)
+      and every accepted: Option {
+        if allows(record, accepted) { satisfies(accepted, terms) }
+      })
 }
 
 pub fn convert(
@@ -97,17 +105,12 @@ pub fn convert(
   max_options: Int,
 ) -> Verdict {
   // Nobody is offered a choice that the author's own words didn't give, for the release or for any
-  // of its folders, unless those words can't be read and a decision covers them.
+  // of its folders.
   claim if result is :converted(choice) {
-    (is_decided(
-      release,
-      Declared { folder: none, text: release.license else "" },
-      aliases,
-      decisions,
-    ) or keeps_within(choice.record, Declaration(release.license else "", aliases)))
+    own = Declared { folder: none, text: release.license else "" }
+    keeps_within(choice.record, release, own, aliases, decisions)
       and every folder, text in release.folders {
-        is_decided(release, Declared { folder, text }, aliases, decisions)
-          or keeps_within(choice.record, Declaration(text, aliases))
+        keeps_within(choice.record, release, Declared { folder, text }, aliases, decisions)
       }
   }
 
@@ -121,17 +124,6 @@ pub fn convert(
           }
         }
       }
-    }
-  }
-
-  // A release is converted only if each of its declarations is clear or decided, and whatever meets
-  // the new record meets each clear one.
-  claim if result is :converted(choice) {
-    every declared in release.declarations() {
-      is_decided(release, declared, aliases, decisions)
-        or (declared.parsed(aliases) is :clear(terms) and every accepted: Option {
-          if allows(choice.record, accepted) { satisfies(accepted, terms) }
-        })
     }
   }
 
