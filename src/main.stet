@@ -1,5 +1,7 @@
 // license-choices --aliases TABLE [--decisions FILE] [--worksheet] [--slash-is-or] [--out REPORT]
 //   [RELEASES]
+part out_guard
+
 import cli
 import io
 import json
@@ -14,8 +16,6 @@ import ./worksheet
 // Nothing is saved until the file that it would replace has been searched for an old record.
 claim before io.save_or_print(out, _) { last holds_old_record(out) returned false }
 claim never uses files except [files.read, io.save_or_print]
-
-const overwrites_input = "--out would overwrite an input"
 
 type OptionLimit = Int where it >= 1, "must be at least 1"
 
@@ -43,53 +43,9 @@ Arguments is cli.Cli {
 // Each holds the message for the user.
 type Failure = bad_input(Text) | write_failed(Text)
 
-fn unreadable_output(reason: io.Error) -> Failure {
-  :bad_input("--out can't be checked for old records: {reason.unquoted()}")
-}
-
-fn stat_output(path: Path) -> io.Stat? {
-  io.stat(path) catch e { fail unreadable_output(e) }
-}
-
-// The records may have come from --out by way of a pipe, which only its contents can show.
-fn holds_old_record(out: Path?) -> Bool {
-  path = out else return false
-  if stat_output(path)?.kind != :file { return false }
-  {
-    var existing = io.reader(path)
-    while existing.read_line() is some(line) {
-      if releases.is_record(line) { return true }
-    }
-  } catch e {
-    fail unreadable_output(e)
-  }
-
-  false
-}
-
-fn open_input(file: cli.File, out: Path?) -> io.Reader {
-  // The output is looked up first, so that a failure there is blamed on --out and not on the input.
-  if out is some(path) and stat_output(path) is not none and io.is_same_file(path, file.path()) {
-    fail Failure.bad_input(overwrites_input)
-  }
-
-  io.reader(file.path())
-}
-
-// Standard input may be the output file too, as in `--out old < old`.
-fn open_standard_input(out: Path?) -> io.Reader {
-  path = out else return io.stdin()
-  file = io.open_stdin() else return io.stdin()
-  if stat_output(path) is some(existing) and existing.is_same_file(file.stat()) {
-    fail Failure.bad_input(overwrites_input)
-  }
-
-  file.into_reader()
-}
-
-fn read_aliases(arguments: Arguments) -> Aliases {
+fn read_aliases(arguments: Arguments, out: Path?) -> Aliases {
   file = arguments.aliases
-  contents = open_input(file, arguments.out?.path()).read_all()
+  contents = open_input(file, out).read_all()
   text = contents.utf8() else fail Failure.bad_input("{file}: it isn't UTF-8")
   aliases.read(text, arguments.slash_is_or) catch e {
     fail Failure.bad_input("{file}: {e.message}")
@@ -118,10 +74,10 @@ fn read_json_lines(
   })
 }
 
-fn read_decisions(arguments: Arguments, known: Aliases) -> Decisions {
+fn read_decisions(arguments: Arguments, out: Path?, known: Aliases) -> Decisions {
   var recorded = Decisions()
   file = arguments.decisions else return recorded
-  read_json_lines("{file}", open_input(file, arguments.out?.path()), (line, line_number) => {
+  read_json_lines("{file}", open_input(file, out), (line, line_number) => {
     if decisions.read(line, line_number, known) is some(decision) { recorded.add(decision) }
   })
 
@@ -129,10 +85,9 @@ fn read_decisions(arguments: Arguments, known: Aliases) -> Decisions {
 }
 
 // One bad line stops the run, since it might have been a second listing of any release.
-fn read_releases(arguments: Arguments) -> List<Release> {
+fn read_releases(arguments: Arguments, out: Path?) -> List<Release> {
   claim if succeeds { not result.is_empty() }
 
-  out = arguments.out?.path()
   (source, input) = match arguments.releases {
     some(file) => ("{file}", open_input(file, out))
     none => ("standard input", open_standard_input(out))
@@ -146,14 +101,14 @@ fn read_releases(arguments: Arguments) -> List<Release> {
 
 // Returns the exit code, which is 1 if any release needs review.
 fn run(arguments: Arguments) -> u8 {
-  known = read_aliases(arguments)
-  recorded = read_decisions(arguments, known)
-  listed = read_releases(arguments)
+  out = arguments.out?.path()
+  known = read_aliases(arguments, out)
+  recorded = read_decisions(arguments, out, known)
+  listed = read_releases(arguments, out)
   migration = migrate(listed, known, recorded, arguments.max_options)
 
   // This comes last, since the export may have been filling the file as well as our input.
-  out = arguments.out?.path()
-  if holds_old_record(out) { fail Failure.bad_input("--out would overwrite old records") }
+  refuse_old_records(out)
   io.save_or_print(out, add => {
     if arguments.worksheet {
       worksheet.write(worksheet.questions(migration.reviews, known, recorded), add)
@@ -173,7 +128,7 @@ fn finish(exit_code: u8, message: Str) -> u8 {
 
 fn main() -> u8 {
   // Apart from --help, 0 means that there was a release, and that none of them needs review.
-  claim result != 0 or cli.read failed _ or any read_releases(_) returned listed {
+  claim result != 0 or cli.read failed _ or any read_releases(_, _) returned listed {
     not listed.is_empty() and any migrate(migrated, _, _, _) returned migration {
       identical(migrated, listed) and migration.reviews.is_empty()
     }
