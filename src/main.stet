@@ -52,24 +52,23 @@ fn read_aliases(arguments: Arguments, out: Path?) -> Aliases {
   }
 }
 
+fn bad_line(source: Str, line_number: Int, reason: Str) -> Failure {
+  :bad_input("{source}: line {line_number}: {reason}")
+}
+
 // Passes on each line that isn't blank, with its number, and stops at the first that's bad.
 fn read_json_lines(
   source: Str,
   take input: io.Reader,
-  handle: fn([u8], Int) fails json.Error | decisions.UnreadableMeaning,
+  handle: fn([u8], Int) fails json.Error | Failure,
 ) {
   var line_number = 0
   input.each_line(line => {
     line_number += 1
     if line.trim().is_empty() { return }
-    handle(line, line_number) catch failure {
-      reason = match failure {
-        // The JSON reader sees each line alone, so a line number of its own is always 1.
-        json.Error(invalid) => invalid.public_message().replace("line 1: ", "")
-        decisions.UnreadableMeaning(unreadable) => unreadable.message()
-      }
-
-      fail Failure.bad_input("{source}: line {line_number}: {reason}")
+    handle(line, line_number) catch json.Error(invalid) {
+      // The JSON reader sees each line alone, so a line number of its own is always 1.
+      fail bad_line(source, line_number, invalid.public_message().replace("line 1: ", ""))
     }
   })
 }
@@ -77,8 +76,13 @@ fn read_json_lines(
 fn read_decisions(arguments: Arguments, out: Path?, known: Aliases) -> Decisions {
   var recorded = Decisions()
   file = arguments.decisions else return recorded
-  read_json_lines("{file}", open_input(file, out), (line, line_number) => {
-    if decisions.read(line, line_number, known) is some(decision) { recorded.add(decision) }
+  source = "{file}"
+  read_json_lines(source, open_input(file, out), (line, line_number) => {
+    found = decisions.read(line, line_number, known) catch decisions.UnreadableMeaning(unreadable) {
+      fail bad_line(source, line_number, unreadable.message())
+    }
+
+    if found is some(decision) { recorded.add(decision) }
   })
 
   recorded
