@@ -1,6 +1,5 @@
-import ./samples { Phrase, Sample, every_set, license }
+import ./samples { Phrase, Sample, every_set, license, one }
 
-fn one(label: Str) -> Terms { :license(license(label)) }
 fn licenses(labels: [Str]) -> List<License> { labels.map(label => license(label)) }
 
 fn is_allowed(record: Record, accepted: [Sample]) -> Bool {

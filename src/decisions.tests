@@ -1,4 +1,4 @@
-import ./samples { alias_csv, license }
+import ./samples { alias_csv, one }
 
 const about_moss = `"package":"moss","versions":["2","1"],"text":"BSD"`
 
@@ -10,7 +10,7 @@ test "a decision's meaning is read by the alias table, and its note is ignored" 
     line: 7,
     subject: Subject { package: "moss", folder: "compat", text: "BSD" },
     versions: ["2", "1"],
-    means: :either([:license(license("MIT")), :license(license("Zlib"))]),
+    means: :either([one("MIT"), one("Zlib")]),
   }
 }
 
@@ -47,7 +47,7 @@ test "a meaning that can't be read is refused" {
 
 fn about(line: Int, versions: [Text], folder: Text?) -> Decision {
   subject = Subject { package: "moss", folder, text: "BSD" }
-  Decision { line, subject, versions, means: :license(license("MIT")) }
+  Decision { line, subject, versions, means: one("MIT") }
 }
 
 test "a decision covers only its own package, versions, folder and text, exactly" {

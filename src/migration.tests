@@ -1,5 +1,5 @@
-import ./decisions { Decision, Subject }
-import ./samples { alias_csv, license }
+import ./decisions { Subject }
+import ./samples { alias_csv, decision_line, decisions_from }
 
 // Each row is a package, a version and a declaration. Returns the groups and then the reviews.
 fn outline(rows: [(Str, Str, Str)]) -> List<Text> {
@@ -44,13 +44,10 @@ test "each listing of a repeated release goes to review" {
 }
 
 test "only the unreadable declarations of converted releases are listed as decided" {
-  var recorded = Decisions()
   subjects: List<(Text?, Text)> = [("z", "BSD"), (none, "BSD"), (none, "Expat"), ("z", "BSD")]
-  for at, (folder, text) in subjects {
-    subject = Subject { package: "p", folder, text }
-    versions: List<Text> = ["1", "2", "3", "4"]
-    recorded.add(Decision { line: at + 1, subject, versions, means: :license(license("MIT")) })
-  }
+  lines = subjects.map(((folder, text)) => {
+    decision_line(Subject { package: "p", folder, text }, ["1", "2", "3", "4"], "MIT")
+  })
 
   listed = [
     Release { package: "p", version: "4", license: "BSD", folders: Map.of_pairs([("z", "BSD")]) },
@@ -60,7 +57,8 @@ test "only the unreadable declarations of converted releases are listed as decid
     Release { package: "p", version: "1", license: "BSD" },
   ]
 
-  expect migrate(listed, aliases.read(alias_csv), recorded, 100).decided == [
+  known = aliases.read(alias_csv)
+  expect migrate(listed, known, decisions_from(lines, known), 100).decided == [
     Decided { package: "p", version: "4", folder: none, text: "BSD", lines: [2] },
     Decided { package: "p", version: "4", folder: "z", text: "BSD", lines: [1, 4] },
   ]

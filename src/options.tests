@@ -1,6 +1,4 @@
-import ./samples { Phrase, license }
-
-fn one(label: Str) -> Terms { :license(license(label)) }
+import ./samples { Phrase, one }
 
 fn labels(options: [Option]) -> List<List<Text>> {
   labeled = options.map(option => option.map(item => item.label()).sorted())

@@ -1,7 +1,6 @@
 import ./problems { Reason }
-import ./samples { Phrase, alias_csv, license }
+import ./samples { Phrase, alias_csv, one }
 
-fn one(label: Str) -> Terms { :license(license(label)) }
 fn parsed(text: Str) -> Terms { parse(text, aliases.read(alias_csv)) }
 
 fn reasons(text: Str) -> List<Reason> {

@@ -1,12 +1,11 @@
-// A model of settling, written from the ticket, for small registries with a few decisions.
-import json
+// A model of settling, written apart from the code, for small registries with a few decisions.
 import ./aliases
 import ./decided { Decided }
 import ./decisions { Decisions, Subject, Unused }
 import ./migration { Migration, migrate }
 import ./problems { Problem, Reason }
 import ./releases { Release }
-import ./samples { alias_csv }
+import ./samples { alias_csv, decision_line, decisions_from }
 import ./worksheet { Question }
 
 // Two texts have the same `meaning` if they offer the same options. 0 can't be read.
@@ -56,13 +55,6 @@ fn Draft.line(self, listings: [Listing]) -> Line {
 
   versions = Set.of(@versions + [listing.version]).map(version => "{version.name}")
   Line { subject, versions, means: @means }
-}
-
-fn Line.written(self) -> Text {
-  var fields = json.object().put("package", @subject.package).put("versions", @versions)
-  if @subject.folder is some(folder) { fields = fields.put("folder", folder) }
-  means = if @means is some(wording) { json.quote(wording.text) } else { "null" }
-  fields.put("text", @subject.text).finish().trim_suffix("}") + `,"means":` + means + "}"
 }
 
 fn Line.covers(self, subject: Subject, version: Str) -> Bool {
@@ -158,13 +150,8 @@ fn model_unused(listings: [Listing], lines: [Line]) -> List<Unused> {
 }
 
 fn recorded(lines: [Line]) -> Decisions {
-  known = aliases.read(alias_csv)
-  var all = Decisions()
-  for at, line in lines {
-    if decisions.read(line.written(), at + 1, known) is some(decision) { all.add(decision) }
-  }
-
-  all
+  written = lines.map(line => decision_line(line.subject, line.versions, line.means?.text))
+  decisions_from(written, aliases.read(alias_csv))
 }
 
 fn migrated(listed: [Release], lines: [Line], max_options: Int = 100) -> Migration {

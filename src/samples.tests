@@ -1,4 +1,8 @@
-// A small world of licenses, and a model that works out their options from a truth table.
+// What the tests share: a small world of licenses, a model that works out their options from a
+// truth table, and a way to write decisions.
+import json
+import ./aliases { Aliases }
+import ./decisions { Decisions, Subject }
 import ./terms { License, Terms }
 
 // Each has its label, in the order that the program lists them. GPL is there both with and without
@@ -18,9 +22,11 @@ pub fn license(label: Str) -> License {
   License { id, exception }
 }
 
+pub fn one(label: Str) -> Terms { :license(license(label)) }
+
 pub fn Phrase.terms(self) -> Terms {
   match self {
-    :one(sample) => :license(license(sample.label))
+    :one(sample) => one(sample.label)
     :both(left, right) => :all([left.terms(), right.terms()])
     :either(left, right) => :either([left.terms(), right.terms()])
   }
@@ -75,3 +81,21 @@ pub const alias_csv = """
   BSD,BSD-3-Clause,
   Public Domain,,
   """
+
+// Writes a line of a decisions file, without the program's own code for that.
+pub fn decision_line(subject: Subject, versions: List<Text>, means: Str?) -> Text {
+  var fields = json.object().put("package", subject.package).put("versions", versions)
+  if subject.folder is some(folder) { fields = fields.put("folder", folder) }
+  meaning = if means is some(text) { json.quote(text) } else { "null" }
+  fields.put("text", subject.text).finish().trim_suffix("}") + `,"means":` + meaning + "}"
+}
+
+// Reads the lines of a decisions file, which count from 1.
+pub fn decisions_from(lines: [Text], known: Aliases) -> Decisions {
+  var recorded = Decisions()
+  for at, line in lines {
+    if decisions.read(line, at + 1, known) is some(decision) { recorded.add(decision) }
+  }
+
+  recorded
+}

@@ -1,7 +1,6 @@
 import ./conversion { Verdict, convert, verdict }
-import ./decisions { Decision, Subject }
-import ./parser
-import ./samples { Phrase, alias_csv, every_set }
+import ./decisions { Subject }
+import ./samples { Phrase, alias_csv, decision_line, decisions_from, every_set }
 
 // Each ruling is a folder and what its declaration means. Their lines count from 1.
 fn settled(
@@ -12,19 +11,12 @@ fn settled(
 ) -> Verdict {
   known = aliases.read(alias_csv)
   release = Release { package: "p", version: "1", license: own, folders: Map.of_pairs(folders) }
-  var recorded = Decisions()
-  for at, (folder, means) in rulings {
+  lines = rulings.map(((folder, means)) => {
     text = if folder is some(path) { release.folders[path] } else { own }
-    subject = Subject { package: "p", folder, text }
-    recorded.add(Decision {
-      line: at + 1,
-      subject,
-      versions: ["1"],
-      means: parser.parse(means, known),
-    })
-  }
+    decision_line(Subject { package: "p", folder, text }, ["1"], means)
+  })
 
-  convert(release, known, recorded, max_options)
+  convert(release, known, decisions_from(lines, known), max_options)
 }
 
 test "a decision stands in for a text that can't be read, whatever its fault" {

@@ -1,20 +1,18 @@
 // The two rules of --slash-is-or, each tested by comparing two conversions.
-import json
 import ./aliases { Aliases }
 import ./conversion { Verdict, convert }
 import ./decided { Decided, decided_in }
-import ./decisions { Decisions }
+import ./decisions { Subject }
 import ./releases { Release }
-import ./samples { Phrase, alias_csv }
+import ./samples { Phrase, alias_csv, decision_line, decisions_from }
 
 // Converts a release that has these declarations, and a folder that only a decision can settle.
 fn converted(own: Str, folder: Str, means: Str, known: Aliases) -> (Verdict, List<Decided>) {
   folders: Map<Text, Text> = Map.of_pairs([("a", folder), ("b", "BSD")])
   release = Release { package: "p", version: "1", license: own, folders }
-  line =
-    `{"package":"p","versions":["1"],"folder":"b","text":"BSD","means":` + json.quote(means) + "}"
-  var recorded = Decisions()
-  recorded.add(decisions.read(line, 1, known) else panic("the line has a meaning"))
+  line = decision_line(Subject { package: "p", folder: "b", text: "BSD" }, ["1"], means)
+  recorded = decisions_from([line], known)
+  expect recorded.listed.size == 1
   (convert(release, known, recorded, 100), decided_in(release, known, recorded))
 }
 

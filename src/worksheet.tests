@@ -1,6 +1,6 @@
 import json
 import ./migration { migrate }
-import ./samples { alias_csv }
+import ./samples { alias_csv, decisions_from }
 
 fn release(package: Text, version: Text, own: Text?, folders: [(Text, Text)] = []) -> Release {
   Release { package, version, license: own, folders: Map.of_pairs(folders) }
@@ -45,7 +45,5 @@ test "a line that's filled in settles its declaration, whatever the characters" 
   known = aliases.read(alias_csv)
   expect decisions.read(line, 1, known) is none
   filled = line.trim_suffix("null}") + json.quote("Zlib") + "}"
-  var recorded = Decisions()
-  recorded.add(decisions.read(filled, 1, known) else panic("it's filled in"))
-  expect migrate(listed, known, recorded, 100).reviews.is_empty()
+  expect migrate(listed, known, decisions_from([filled], known), 100).reviews.is_empty()
 }
