@@ -1,5 +1,5 @@
 import ./decisions { Subject }
-import ./samples { alias_csv, decision_line, decisions_from }
+import ./samples { Wording, alias_csv, decision_line, decisions_from }
 
 // Each row is a package, a version and a declaration. Returns the groups and then the reviews.
 fn outline(rows: [(Str, Str, Str)]) -> List<Text> {
@@ -66,21 +66,13 @@ test "only the unreadable declarations of converted releases are listed as decid
 
 type Package = a | b
 
-// Two declarations have the same `meaning` if they offer the same options. 0 is unclear.
-table Wording | text: Str                 | meaning: Int {
-  mit         | "MIT"                     | 1
-  expat       | "Expat"                   | 1
-  lossy       | "MIT or (Zlib and GPL 2)" | 2
-  unknown     | "Mine"                    | 0
-}
-
 test "every release comes out once, with its unchanged neighbors" (
   history: List<(Package, Wording)>,
 ) {
   var groups = List<Text>(), reviews = List<Text>()
   for at, (package, wording) in history {
-    if wording.meaning == 0 {
-      reviews.push("{package.name} {at} unknown_name")
+    if wording.fault is some(reason) {
+      reviews.push("{package.name} {at} {reason.name}")
       continue
     }
 

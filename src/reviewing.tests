@@ -5,17 +5,8 @@ import ./decisions { Decisions, Subject, Unused }
 import ./migration { Migration, migrate }
 import ./problems { Problem, Reason }
 import ./releases { Release }
-import ./samples { alias_csv, decision_line, decisions_from }
+import ./samples { Wording, alias_csv, decision_line, decisions_from }
 import ./worksheet { Question }
-
-// Two texts have the same `meaning` if they offer the same options. 0 can't be read.
-table Wording | text: Str                 | meaning: Int {
-  bsd         | "BSD"                     | 0
-  blank       | ""                        | 0
-  mit         | "MIT"                     | 1
-  padded      | "Expat or (MIT and Zlib)" | 1
-  lossy       | "MIT or (Zlib and GPL 2)" | 2
-}
 
 type Readable = Wording where it.meaning != 0
 type Package = a | b
@@ -91,8 +82,8 @@ fn Expected.add(edit self, listing: Listing, lines: [Line]) {
     }
 
     var settled = Wording.blank
-    if readings.is_empty() {
-      problems.push((if wording == :bsd { :ambiguous_name } else { :no_declaration }, folder, []))
+    if readings.is_empty() and wording.fault is some(reason) {
+      problems.push((reason, folder, []))
       @ask(subject, release.version)
     } else if readings.any(reading => reading.meaning != readings[0].meaning) {
       problems.push((:conflicting_decision, folder, numbers))

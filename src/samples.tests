@@ -3,6 +3,7 @@
 import json
 import ./aliases { Aliases }
 import ./decisions { Decisions, Subject }
+import ./problems { Reason }
 import ./terms { License, Terms }
 
 // Each has its label, in the order that the program lists them. GPL is there both with and without
@@ -63,6 +64,19 @@ pub fn Phrase.model_options(self) -> List<List<Text>> {
 
   labeled = needed.map(set => set.map(sample => "{sample.label}"))
   labeled.sorted().sorted_by(labels => labels.size)
+}
+
+// Two texts have the same `meaning` if they offer the same options. It's 0 for one that can't be
+// read, which has a `fault`.
+pub table Wording | text: Str                   | meaning: Int | fault: Reason? {
+  unknown         | "Mine"                      | 0            | :unknown_name
+  bsd             | "BSD"                       | 0            | :ambiguous_name
+  blank           | ""                          | 0            | :no_declaration
+  mit             | "MIT"                       | 1            | none
+  expat           | "Expat"                     | 1            | none
+  padded          | "Expat or (MIT and Zlib)"   | 1            | none
+  lossy           | "MIT or (Zlib and GPL 2)"   | 2            | none
+  reordered       | "(GPL 2 and Zlib) or Expat" | 2            | none
 }
 
 pub const alias_csv = """
