@@ -1,10 +1,9 @@
 #!/usr/bin/env python3
 """Checks that $PROGRAM's time follows how much it reads and writes, whatever shape that has."""
 import itertools
-import json
-import os
 import resource
-import subprocess
+
+from harness import json_lines, run, save
 
 # How many times longer than an ordinary registry an awkward one may take, for each byte. Work that
 # grows faster than its input goes far past this at the sizes below.
@@ -14,16 +13,13 @@ TABLE = "name,license,exception\n" + "".join(f"Number {n},L{n},\n" for n in rang
 
 
 def seconds_per_byte(declarations, more_rows="", options=()):
-    with open("table", "w") as table:
-        table.write(TABLE + more_rows)
-    releases = [{"package": f"p{n}", "version": "1", **d} for n, d in enumerate(declarations)]
-    lines = "".join(json.dumps(release) + "\n" for release in releases)
-    command = [os.environ["PROGRAM"], "--aliases", "table", *options]
+    save("table", TABLE + more_rows)
+    lines = json_lines({"package": f"p{n}", "version": "1", **d} for n, d in enumerate(declarations))
     before = resource.getrusage(resource.RUSAGE_CHILDREN).ru_utime
-    run = subprocess.run(command, input=lines, capture_output=True, text=True, timeout=60)
-    assert run.stdout, run.stderr
+    result = run(*options, stdin=lines)
+    assert result.stdout, result.stderr
     seconds = resource.getrusage(resource.RUSAGE_CHILDREN).ru_utime - before
-    return seconds / (len(TABLE) + len(more_rows) + len(lines) + len(run.stdout))
+    return seconds / (len(TABLE) + len(more_rows) + len(lines) + len(result.stdout))
 
 
 ordinary = seconds_per_byte([{"license": "Number 1 or L2", "folders": {"a": "L3"}}] * 30_000)

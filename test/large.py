@@ -1,8 +1,8 @@
 #!/usr/bin/env python3
 """Runs the built program, $PROGRAM, on a large registry and on single releases that are huge."""
 import json
-import os
-import subprocess
+
+from harness import json_lines, run, save
 
 with open("table", "w") as table:
     table.write("name,license,exception\n")
@@ -12,12 +12,10 @@ with open("table", "w") as table:
 
 
 def convert(releases, *options):
-    lines = "".join(json.dumps(release) + "\n" for release in releases)
-    command = [os.environ["PROGRAM"], "--aliases", "table", *options]
-    run = subprocess.run(command, input=lines, capture_output=True, text=True, timeout=60)
-    assert run.stdout, run.stderr
-    report = json.loads(run.stdout)
-    assert run.returncode == (1 if report["review"] else 0), run.stderr
+    result = run(*options, stdin=json_lines(releases))
+    assert result.stdout, result.stderr
+    report = json.loads(result.stdout)
+    assert result.returncode == (1 if report["review"] else 0), result.stderr
     return report
 
 
@@ -83,11 +81,9 @@ assert report["records"][0]["all_of"] == ["L1", "L2"]
 with open("table") as table:
     rows = table.read()
 for row, fault in [("Name,Exception,License", "on line 51004"), ("Late,l999,", '"L999" and "l999"')]:
-    with open("faulty", "w") as faulty:
-        faulty.write(rows + row)
-    command = [os.environ["PROGRAM"], "--aliases", "faulty"]
-    run = subprocess.run(command, input="", capture_output=True, text=True, timeout=60)
-    assert run.returncode == 2 and fault in run.stderr, run.stderr
+    save("faulty", rows + row)
+    result = run(table="faulty")
+    assert result.returncode == 2 and fault in result.stderr, result.stderr
 
 # Each of many releases in review keeps its own text.
 unclear = [{"package": "p", "version": str(n), "license": f"Mine {n}"} for n in range(20_000)]
