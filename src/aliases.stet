@@ -3,8 +3,8 @@ import ./alias_table { AliasTable, Row }
 import ./terms { License }
 import ./words { Word }
 
-// A row with no id makes its name `undecided`.
-pub type Meaning = license(License) | exception(Text) | undecided
+// A row with no id says that its name is known, but not what it stands for.
+pub type Meaning = license(License) | exception(Text) | no_id
 
 pub type WordCount = Size where it >= 1
 
@@ -20,7 +20,7 @@ pub type Aliases {
 fn meaning_of(row: Row) -> Meaning {
   exception: Text? = if row.exception.is_empty() { none } else { row.exception }
   if not row.license.is_empty() { return :license(License { id: row.license, exception }) }
-  if exception is some(id) { :exception(id) } else { :undecided }
+  if exception is some(id) { :exception(id) } else { :no_id }
 }
 
 // Whether the words spell this name, whatever their case and spacing.
@@ -43,7 +43,7 @@ spec fn gives(row: Row, name: [Word], meaning: Meaning, slash_is_or: Bool) -> Bo
       and id == row.exception
       and ((row.license == "" and spells(name, row.name, slash_is_or))
         or spells(name, row.exception, slash_is_or))
-    :undecided => row.license == "" and row.exception == "" and spells(name, row.name, slash_is_or)
+    :no_id => row.license == "" and row.exception == "" and spells(name, row.name, slash_is_or)
   }
 }
 
@@ -101,7 +101,7 @@ pub fn read(text: Str, slash_is_or: Bool = false) -> Aliases {
           :license(license) => has_letter_or_digit(license.id)
             and if license.exception is some(id) { has_letter_or_digit(id) }
           :exception(id) => has_letter_or_digit(id)
-          :undecided => true
+          :no_id => true
         }
       }
     }

@@ -27,9 +27,8 @@ test "each id is a name for itself alone" {
 test "rows that disagree are all kept, and a repeat is not a disagreement" {
   expect look_up("BSD,BSD-2,\nbsd,BSD-3,\nBSD,BSD-2,", "BSD")
     == [:license(license("BSD-2")), :license(license("BSD-3"))]
-  expect look_up("GPL,,", "GPL") == [:undecided]
-  expect look_up("GPL-2.0,,\nGPLv2,GPL-2.0,", "GPL-2.0")
-    == [:undecided, :license(license("GPL-2.0"))]
+  expect look_up("GPL,,", "GPL") == [:no_id]
+  expect look_up("GPL-2.0,,\nGPLv2,GPL-2.0,", "GPL-2.0") == [:no_id, :license(license("GPL-2.0"))]
 }
 
 test "a spreadsheet's empty rows and extra columns are skipped" {

@@ -164,32 +164,32 @@ pub fn choose(terms: Terms, max_options: Int) -> Choice {
   choice
 }
 
-// Whether all the readings offer the same options. If there are several, this fails with
+// Whether all these terms offer the same options. If there are several, this fails with
 // TooManyOptions when any of them offers more than `max_options`, whatever their order.
-pub fn all_agree(readings: [Terms], max_options: Int) -> Bool {
+pub fn all_agree(compared: [Terms], max_options: Int) -> Bool {
   claim if succeeds and result {
-    every reading in readings {
+    every terms in compared {
       every accepted: Option {
-        satisfies(accepted, reading) == satisfies(accepted, readings[0])
+        satisfies(accepted, terms) == satisfies(accepted, compared[0])
       }
     }
   }
 
-  claim if readings.size <= 1 { succeeds and result }
+  claim if compared.size <= 1 { succeeds and result }
 
-  if readings.size <= 1 { return true }
-  first = choose(readings[0], max_options)
+  if compared.size <= 1 { return true }
+  first = choose(compared[0], max_options)
   var agree = true
-  for at in 1..readings.size {
+  for at in 1..compared.size {
     invariant if agree {
-      every done in readings[..at] {
+      every done in compared[..at] {
         every accepted: Option {
-          satisfies(accepted, done) == satisfies(accepted, readings[0])
+          satisfies(accepted, done) == satisfies(accepted, compared[0])
         }
       }
     }
 
-    if choose(readings[at], max_options) != first { agree = false }
+    if choose(compared[at], max_options) != first { agree = false }
   }
 
   agree

@@ -31,7 +31,8 @@ spec fn keeps_the_easiest(record: Record, parts: [Settled]) -> Bool {
   }
 }
 
-fn decide(parts: [Settled], max_options: Int) -> Verdict {
+// A user has to meet every part, so one that isn't clear sends the whole release to review.
+fn combine(parts: [Settled], max_options: Int) -> Verdict {
   claim if result is :converted(_) { parts.all(part => part is :clear(_)) }
   claim if result is :converted(choice) {
     every accepted: Option {
@@ -160,5 +161,5 @@ pub fn convert(
     every problem in problems { problem.reason is :conflicting_decision | :too_many_options }
   }
 
-  decide(settle_each(release, aliases, decisions, max_options), max_options)
+  combine(settle_each(release, aliases, decisions, max_options), max_options)
 }

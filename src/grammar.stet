@@ -7,7 +7,7 @@ import ./terms { License, Terms, satisfies }
 import ./tokens { Token }
 
 // A name `surely` means something if the table gives it no other meaning. It `possibly` means
-// anything that the table lists for it, or anything at all if the table leaves it undecided.
+// anything that the table lists for it, or anything at all if a row gives it no id.
 pub type Certainty = surely | possibly
 
 // Whether the words in `start..end` are a name that has this meaning.
@@ -22,7 +22,7 @@ pub spec fn Certainty.means(
   listed = text.aliases.meanings(text.words[start..end])
   match self {
     :surely => listed == [meaning]
-    :possibly => listed.has(meaning) or listed.has(:undecided)
+    :possibly => listed.has(meaning) or listed.has(:no_id)
   }
 }
 

@@ -78,7 +78,7 @@ fn Name.candidates(self) -> List<Text> {
   @meanings.filter_map(meaning => match meaning {
     :license(license) => some(license.label())
     :exception(id) => some(id)
-    :undecided => none
+    :no_id => none
   })
 }
 

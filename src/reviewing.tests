@@ -73,22 +73,22 @@ fn Expected.add(edit self, listing: Listing, lines: [Line]) {
   var rewritten = listing, problems = List<(Reason, Text?, List<Int>)>(), decided = List<Decided>()
   for (folder, wording) in listing.wordings() {
     subject = listing.subject(folder, wording)
-    var readings = [wording].filter(own => own.meaning != 0), numbers = List<Int>()
+    var compared = [wording].filter(own => own.meaning != 0), numbers = List<Int>()
     for at, line in lines {
       if line.covers(subject, release.version) and line.means is some(means) {
-        readings.push(means)
+        compared.push(means)
         numbers.push(at + 1)
       }
     }
 
     var settled = Wording.blank
-    if readings.is_empty() and wording.fault is some(reason) {
+    if compared.is_empty() and wording.fault is some(reason) {
       problems.push((reason, folder, []))
       @ask(subject, release.version)
-    } else if readings.any(reading => reading.meaning != readings[0].meaning) {
+    } else if compared.any(other => other.meaning != compared[0].meaning) {
       problems.push((:conflicting_decision, folder, numbers))
     } else {
-      settled = readings[readings.size - 1]
+      settled = compared[compared.size - 1]
       if wording.meaning == 0 {
         decided.push(Decided {
           package: release.package,

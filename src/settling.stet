@@ -49,10 +49,10 @@ fn settle(declared: Declared, rulings: [Ruling], aliases: Aliases, max_options: 
     }
   }
 
-  var readings = rulings.map(ruling => ruling.means)
-  if own is :clear(terms) { readings.insert(0, terms) }
-  agree = all_agree(readings, max_options) catch _ { return :too_large_to_compare }
-  if agree { return :clear(readings[0]) }
+  var compared = rulings.map(ruling => ruling.means)
+  if own is :clear(terms) { compared.insert(0, terms) }
+  agree = all_agree(compared, max_options) catch _ { return :too_large_to_compare }
+  if agree { return :clear(compared[0]) }
   lines = rulings.map(ruling => ruling.line)
   :unclear([Problem { reason: :conflicting_decision, folder: declared.folder, lines }])
 }

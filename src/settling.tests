@@ -25,7 +25,10 @@ test "a decision stands in for a text that can't be read, whatever its fault" {
     == verdict("MIT or GPL 2", [("a", "Zlib")])
 }
 
-test "readings conflict just when they offer different options" (first: Phrase, second: Phrase) {
+test "a decision conflicts with the author or another just when they offer different options" (
+  first: Phrase,
+  second: Phrase,
+) {
   conflict = Problem { reason: :conflicting_decision, folder: "a" }
   by_decision = settled("MIT", [("a", "Mine")], [("a", first.written()), ("a", second.written())])
   by_author = settled("MIT", [("a", first.written())], [("a", second.written())])
@@ -37,7 +40,7 @@ test "readings conflict just when they offer different options" (first: Phrase, 
   }
 }
 
-test "readings with the same record conflict if they lose different options" {
+test "decisions conflict if they have the same record but lose different options" {
   expect settled("MIT", [], [(none, "Expat"), (none, "MIT or (Zlib and GPL 2)"), (none, "MIT")])
     == :review([Problem { reason: :conflicting_decision, lines: [1, 2, 3] }])
 }
@@ -51,7 +54,7 @@ test "a review lists only the problems that remain" {
     ])
 }
 
-test "comparing readings is subject to the limit on options, in any order" {
+test "comparing decisions is subject to the limit on options, in any order" {
   var rulings: List<(Text?, Text)> = [(none, "MIT"), (none, "Zlib")]
   rulings.insert(each(0..3), (none, "MIT or Zlib or GPL 2"))
   expect settled("BSD", [], rulings, 2) == :review([Problem { reason: :too_many_options }])

@@ -175,7 +175,7 @@ table Sense    | cells: Str {
   second       | "L2,"
   exception    | ",E"
   with_its_own | "L1,E"
-  undecided    | ","
+  no_id        | ","
 }
 
 data ModelRow { name: Text, sense: Sense }
