@@ -10,7 +10,11 @@ import ./releases { Release }
 // Successive releases of one package that offer the same options.
 pub data Group { package: Text, versions: List<Text>, choice: Choice }
 
-pub data Review { release: Release, problems: List<Problem> }
+pub data Review {
+  release: Release,
+  problems: List<Problem>,
+  is_repeated: Bool = false,  // whether another listing has its package and version
+}
 
 pub type Migration {
   pub readonly groups: List<Group> = [],
@@ -85,11 +89,13 @@ fn Migration.add(edit self, release: Release, take verdict: Verdict) {
 
   match take verdict {
     :converted(choice) => @add_converted(release, choice)
-    :review(problems) => {
-      _ = @latest.swap_remove(release.package)
-      @reviews.push(Review { release, problems })
-    }
+    :review(problems) => @add_review(Review { release, problems })
   }
+}
+
+fn Migration.add_review(edit self, take review: Review) {
+  _ = @latest.swap_remove(review.release.package)
+  @reviews.push(review)
 }
 
 fn Migration.add_converted(edit self, release: Release, take choice: Choice) {
@@ -130,6 +136,12 @@ pub fn migrate(
     if times_listed(releases, repeated.package, repeated.version) > 1 {
       result.times_reviewed(repeated) == releases.count(release => identical(release, repeated))
     }
+  }
+
+  // The worksheet relies on this to leave out just the repeated releases.
+  claim every review in result.reviews {
+    review.is_repeated
+      == (times_listed(releases, review.release.package, review.release.version) > 1)
   }
 
   // A release is never converted by way of a decision without that being listed.
@@ -175,6 +187,11 @@ pub fn migrate(
       }
     }
 
+    invariant every review in migration.reviews {
+      review.is_repeated
+        == (times_listed(releases, review.release.package, review.release.version) > 1)
+    }
+
     invariant every done in releases[..at] {
       if times_listed(releases, done.package, done.version) == 1
           and convert(done, aliases, decisions, max_options) is :converted(_) {
@@ -191,7 +208,8 @@ pub fn migrate(
 
       migration.add(release, verdict)
     } else {
-      migration.add(release, :review([Problem { reason: :duplicate_release }]))
+      problem = Problem { reason: :duplicate_release }
+      migration.add_review(Review { release, problems: [problem], is_repeated: true })
     }
   }
 

@@ -2,14 +2,9 @@
 import ./aliases { Aliases }
 import ./decisions { Decisions, Subject, undecided_line }
 import ./migration { Review }
-import ./problems { Problem }
 import ./releases { Declared, Release }
 
 pub data Question { subject: Subject, versions: List<Text> }
-
-fn is_repeated(review: Review) -> Bool {
-  review.problems == [Problem { reason: :duplicate_release }]
-}
 
 // Whether the declaration can't be read, and no decision covers it.
 fn is_open(release: Release, declared: Declared, aliases: Aliases, decisions: Decisions) -> Bool {
@@ -84,7 +79,7 @@ pub fn questions(reviews: [Review], aliases: Aliases, decisions: Decisions) -> L
     every version: Text {
       result.any(question => question.subject == subject and question.versions.has(version))
         == any review in reviews {
-          not is_repeated(review)
+          not review.is_repeated
             and raises(
               review.release,
               review.release.declarations(),
@@ -102,7 +97,7 @@ pub fn questions(reviews: [Review], aliases: Aliases, decisions: Decisions) -> L
     invariant every subject: Subject {
       every version: Text {
         (open.get(subject) else []).has(version) == any done in reviews[..at] {
-          not is_repeated(done)
+          not done.is_repeated
             and raises(
               done.release,
               done.release.declarations(),
@@ -115,7 +110,7 @@ pub fn questions(reviews: [Review], aliases: Aliases, decisions: Decisions) -> L
       }
     }
 
-    if not is_repeated(review) { add_open(edit open, review.release, aliases, decisions) }
+    if not review.is_repeated { add_open(edit open, review.release, aliases, decisions) }
   }
 
   var asked = open.map((subject, versions) => Question { subject, versions })
