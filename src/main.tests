@@ -73,6 +73,19 @@ test "the example, from a file or standard input, and to a file or standard outp
   })
 }
 
+test "the README's first run goes from a worksheet to exit code 0" with scenarios {
+  with_tool(() => {
+    expect run_command("--aliases table old --worksheet --out sheet").exit_code == 1
+    sheet = read_file("sheet") else panic("the worksheet was saved")
+    write_file("decided", sheet.replace(`"means":null`, `"means":"BSD-3-Clause"`))
+    expect run_command("--aliases table old --decisions decided --out report").exit_code == 0
+    report = read_file("report") else panic("the report was saved")
+    expect report.contains(
+      `{"package":"moss","versions":["0.3"],"all_of":["BSD-3-Clause","GPL-2.0-or-later"]}`
+    )
+  })
+}
+
 test "the exit code is 0 when nothing needs review" with scenarios {
   with_tool(() => {
     expect run_command("-a table clear").exit_code == 0
